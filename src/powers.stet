@@ -1,0 +1,37 @@
+// The table of scaled powers of ten that the printer and the reader share.
+
+import big { Nat }
+
+// The reader needs the lowest, for 19 digits near the smallest double. The printer needs the
+// highest, to scale the smallest double up to a whole number.
+pub const min_power = -342
+pub const max_power = 324
+
+pub type Power = Int where min_power <= it <= max_power
+
+// The leading 128 bits of a power of ten, rounded down. So with s = high * 2^64 + low,
+//
+//     s <= 10^power * 2^(127 - floor_log2_pow10(power)) < s + 1
+pub data Scaled { high: u64, low: u64 }
+
+// Big numbers are used only here, while the program is built.
+const scaled_powers: List<Scaled> =
+  List.filled_by(max_power - min_power + 1, i => scale(i + min_power))
+
+pub inline fn scaled(power: Power) -> Scaled { scaled_powers[power - min_power] }
+
+// Multiplies by log2(10) in fixed point. The tests try every power.
+pub inline fn floor_log2_pow10(power: Power) -> Int { (power * 1_741_647) >> 19 }
+
+fn scale(power: Int) -> Scaled {
+  magnitude = Nat.from_u64(10).pow(power.abs())
+  bits = magnitude.bit_length()
+  leading = if power >= 0 {
+    magnitude.shl(128).shr(bits)
+  } else {
+    (Nat.from_u64(1).shl(127 + bits).div_rem(magnitude) else never).quotient
+  }
+
+  limbs = leading.low_limbs(2)
+  Scaled { high: limbs[1], low: limbs[0] }
+}
