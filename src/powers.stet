@@ -14,6 +14,9 @@ pub type Power = Int where min_power <= it <= max_power
 //     s <= 10^power * 2^(127 - floor_log2_pow10(power)) < s + 1
 pub data Scaled { high: u64, low: u64 }
 
+// A 192-bit number.
+pub data Product { high: u64, middle: u64, low: u64 }
+
 // Big numbers are used only here, while the program is built.
 const scaled_powers: List<Scaled> =
   List.filled_by(max_power - min_power + 1, i => scale(i + min_power))
@@ -22,6 +25,14 @@ pub inline fn scaled(power: Power) -> Scaled { scaled_powers[power - min_power] 
 
 // Multiplies by log2(10) in fixed point. The tests try every power.
 pub inline fn floor_log2_pow10(power: Power) -> Int { (power * 1_741_647) >> 19 }
+
+pub inline fn Scaled.times(self, n: u64) -> Product {
+  carried = @low.mul_high(n)
+  middle = @high *% n +% carried
+
+  // The whole product fits in 192 bits, so the last sum never wraps.
+  Product { high: @high.mul_high(n) +% u64(middle < carried), middle, low: @low *% n }
+}
 
 fn scale(power: Int) -> Scaled {
   magnitude = Nat.from_u64(10).pow(power.abs())

@@ -1,3 +1,4 @@
+import big { Nat }
 import ../tests/exact { fraction, nat }
 
 test scaled {
@@ -14,4 +15,10 @@ test "every entry is the leading 128 bits of its power" {
     expect expected.bit_length() == 128
     expect expected.limbs == [entry.low, entry.high]
   }
+}
+
+test "a product has all of its 192 bits" (entry: Scaled, n: u64) {
+  product = entry.times(n)
+  expected = Nat.from_limbs([entry.low, entry.high]).mul(nat(n))
+  expect Nat.from_limbs([product.low, product.middle, product.high]) == expected
 }

@@ -15,3 +15,19 @@ pub fn fraction(n: Nat, twos: Int, tens: Int) -> Fraction {
 }
 
 pub fn Fraction.floor(self) -> Nat { (@top.div_rem(@bottom) else panic("divided by 0")).quotient }
+
+pub fn Fraction.compare(self, other: Fraction) -> Int {
+  @top.mul(other.bottom).compare(other.top.mul(@bottom))
+}
+
+pub fn Fraction.halfway_to(self, other: Fraction) -> Fraction {
+  Fraction {
+    top: @top.mul(other.bottom).add(other.top.mul(@bottom)),
+    bottom: @bottom.mul(other.bottom).shl(1),
+  }
+}
+
+pub fn Fraction.times_pow10(self, tens: Int) -> Fraction {
+  factor = fraction(nat(1), 0, tens)
+  Fraction { top: @top.mul(factor.top), bottom: @bottom.mul(factor.bottom) }
+}

@@ -1,0 +1,68 @@
+import random
+import ../tests/exact { fraction, nat }
+import ../tests/model { Found }
+import ./binary { hidden_bit, infinity_bits, max_exponent, min_exponent }
+
+fn found(bits: u64) -> Found {
+  decimal = shortest(binary.unpack(bits))
+  model.without_zeros(decimal.digits, decimal.exponent)
+}
+
+fn check(bits: u64) { expect (bits, found(bits)) == (bits, model.search(bits)) }
+
+test "the code and the search both give known answers" {
+  known: List<(F64, u64, Int)> = [
+    (1.3, 13, -1),
+    (0.1 + 0.2, 30_000_000_000_000_004, -17),
+    (5e-324, 5, -324),
+    (1e-323, 1, -323),  // 9e-324 is as short, but further away.
+    (2.2250738585072014e-308, 22_250_738_585_072_014, -324),
+    (1.7976931348623157e308, 17_976_931_348_623_157, 292),
+    (1e23, 1, 23),                                      // This is the very end of the interval.
+    (1125899906842624.25, 11_258_999_068_426_242, -1),  // Two ties, which go to the even digit.
+    (1125899906842624.75, 11_258_999_068_426_248, -1),
+    (5.9604644775390625e-8, 5_960_464_477_539_063, -23),  // At 2^-24, ...062 is outside.
+  ]
+
+  for (value, digits, exponent) in known {
+    expect found(value.bits()) == Found { digits, exponent }
+    expect model.search(value.bits()) == Found { digits, exponent }
+  }
+}
+
+test "the scale makes every interval at least 1 wide, and less than 10" {
+  for exponent in min_exponent..=max_exponent {
+    for is_lopsided in [false, true] {
+      tens = interval_log10(exponent, is_lopsided)
+      width = fraction(nat(if is_lopsided { 3 } else { 4 }), exponent - 2, -tens)
+      expect 1 <= (width.floor().to_u64() else 0) <= 9
+    }
+  }
+}
+
+test "every power of two and its neighbors agree with the search" {
+  set_time_limit(120s)
+  for field in u64(1)..2047 {
+    for bits in field * hidden_bit - 1..=field * hidden_bit + 1 { check(bits) }
+  }
+}
+
+test "the tiniest values, and subnormals of every width, agree with the search" {
+  for bits in u64(1)..=300 { check(bits) }
+  for width in 8..52 {
+    for bits in (u64(1) << width) - 1..=(u64(1) << width) + 1 { check(bits) }
+  }
+}
+
+// Here an interval's end, or the value, is often exactly a short decimal or halfway between two.
+test "values with exact ties agree with the search" {
+  set_time_limit(120s)
+  for field in u64(1060)..1100 {
+    for step in u64(0)..100 { check(field * hidden_bit + step) }
+  }
+}
+
+test "random values agree with the search" (seed: u64) {
+  var rng = random.new(seed)
+  for _ in 0..10 { check(1 + rng.next() % (infinity_bits - 1)) }
+}

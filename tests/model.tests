@@ -1,0 +1,60 @@
+// Slow, exact versions of the package's jobs, written from SPEC.md and IEEE 754. Nothing here calls
+// the package's own code.
+
+import ./exact { Fraction, fraction, nat }
+
+// The number digits * 10^exponent.
+pub data Found { digits: u64, exponent: Int }
+
+pub fn without_zeros(digits: u64, exponent: Int) -> Found {
+  var found = Found { digits, exponent }
+  while found.digits != 0 and found.digits % 10 == 0 {
+    found = Found { digits: found.digits / 10, exponent: found.exponent + 1 }
+  }
+
+  found
+}
+
+// The value of a positive double. The bits of infinity give 2^1024, as rounding treats them.
+pub fn value_of(bits: u64) -> Fraction {
+  field = Int(bits / (1 << 52))
+  stored = bits % (1 << 52)
+  if field == 0 {
+    fraction(nat(stored), -1074, 0)
+  } else {
+    fraction(nat(stored + (1 << 52)), field - 1075, 0)
+  }
+}
+
+// Tries one digit, then two, and so on, until a decimal rounds to this positive double. At each
+// length, only the decimals on either side of the value can be the closest.
+pub fn search(bits: u64) -> Found {
+  value = value_of(bits)
+  low = value.halfway_to(value_of(bits - 1))
+  high = value.halfway_to(value_of(bits + 1))
+
+  // This estimate is never below the first digit's place. A place that's too high finds nothing.
+  var exponent = (value.top.bit_length() - value.bottom.bit_length()) * 30_103 / 100_000 + 2
+  loop {
+    digits = value.times_pow10(-exponent).floor().to_u64() else panic("there are too many digits")
+    below = fraction(nat(digits), 0, exponent)
+    above = fraction(nat(digits + 1), 0, exponent)
+    below_fits = is_between(low, below, high, with_ends: bits % 2 == 0)
+    above_fits = is_between(low, above, high, with_ends: bits % 2 == 0)
+
+    // If the first digit hasn't been reached, one place down is just as short, and may be closer.
+    if digits > 0 and (below_fits or above_fits) {
+      side = value.compare(below.halfway_to(above))
+      prefers_below = side < 0 or (side == 0 and digits % 2 == 0)
+      takes_below = below_fits and (prefers_below or not above_fits)
+      return without_zeros(if takes_below { digits } else { digits + 1 }, exponent)
+    }
+
+    exponent -= 1
+  }
+}
+
+fn is_between(low: Fraction, x: Fraction, high: Fraction, with_ends: Bool) -> Bool {
+  margin = min(x.compare(low), high.compare(x))
+  margin > 0 or (margin == 0 and with_ends)
+}
