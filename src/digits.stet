@@ -51,7 +51,7 @@ inline fn interval_log10(exponent: Exponent, is_lopsided: Bool) -> Int {
 //
 // The table's entry is rounded up here, which makes the 192-bit product too large by at most n. So
 // a remainder of up to n counts as none. That's right because no product that the printer needs
-// comes so close to a whole number without being one.
+// comes so close to a whole number without being one, as a test shows for every exponent.
 inline fn scale_to_odd(n: u64, power: Scaled) -> u64 {
   product = Scaled { ..power, low: power.low + 1 }.times(n)
   product.high | u64((product.middle != 0) | (product.low > n))

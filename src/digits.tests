@@ -66,3 +66,38 @@ test "random values agree with the search" (seed: u64) {
   var rng = random.new(seed)
   for _ in 0..10 { check(1 + rng.next() % (infinity_bits - 1)) }
 }
+
+// No end of an interval is this many quarters.
+const max_quarters: u64 = 1 << 55
+
+// This covers every double, without trying each. scale_to_odd's error is at most its argument over
+// 2^128, so it's exact as long as no product misses a whole number by that little.
+test "128 bits of each power are enough for every significand" {
+  set_time_limit(120s)
+  for exponent in min_exponent..=max_exponent {
+    for is_lopsided in [false, true] {
+      tens = interval_log10(exponent, is_lopsided)
+      shift = exponent + floor_log2_pow10(-tens) + 1
+      expect 1 <= shift <= 4
+      expect powers.scaled(-tens).low < u64.max_value()
+
+      miss = fraction(nat(1), exponent, -tens).nearest_miss(max_quarters) else continue
+      expect miss.distance.compare(fraction(nat(max_quarters), shift - 128, 0)) > 0
+    }
+  }
+}
+
+test "values that barely miss a decimal or a tie agree with the search" {
+  set_time_limit(120s)
+  for field in u64(1)..2047 {
+    exponent = Int(field) - 1075
+    scale = fraction(nat(1), exponent + 1, -interval_log10(exponent, false))
+    miss = scale.nearest_miss(2 * hidden_bit) else continue
+
+    // This many halves is a double, or the end that two doubles' intervals share.
+    halves = (2 * hidden_bit).round_up(miss.multiple)
+    below = (field - 1) * hidden_bit + halves / 2
+    check(below)
+    check(below + 1)
+  }
+}
