@@ -58,3 +58,21 @@ fn is_between(low: Fraction, x: Fraction, high: Fraction, with_ends: Bool) -> Bo
   margin = min(x.compare(low), high.compare(x))
   margin > 0 or (margin == 0 and with_ends)
 }
+
+// The text of a finite double, laid out as README.md says.
+pub fn text_of(bits: u64) -> Text {
+  if bits >= 1 << 63 { return "-" + text_of(bits - (1 << 63)) }
+  if bits == 0 { return "0" }
+
+  found = search(bits)
+  digits = "{found.digits}"
+  point = digits.size + found.exponent
+  if point < -3 or point > 16 {
+    rest = if digits.size > 1 { ".{digits[1..]}" } else { "" }
+    return "{digits[..1]}{rest}e{point - 1}"
+  }
+
+  if point <= 0 { return "0.{"0".repeat(-point)}{digits}" }
+  if point >= digits.size { return digits.pad_end(point, '0') }
+  "{digits[..point]}.{digits[point..]}"
+}

@@ -1,0 +1,69 @@
+import random
+import ./tests/model
+
+test to_text {
+  1.3                      => "1.3"
+  -1.3                     => "-1.3"
+  0.1 + 0.2                => "0.30000000000000004"
+  0.0                      => "0"
+  -0.0                     => "-0"
+  1.0                      => "1"
+  1200.0                   => "1200"
+  0.0001                   => "0.0001"
+  0.00009                  => "9e-5"
+  9999999999999998.0       => "9999999999999998"
+  1e16                     => "1e16"
+  1125899906842624.25      => "1125899906842624.2"
+  5e-324                   => "5e-324"
+  -2.2250738585072014e-308 => "-2.2250738585072014e-308"
+  F64.max_value()          => "1.7976931348623157e308"
+  F64.infinity()           => "inf"
+  -F64.infinity()          => "-inf"
+  F64.nan()                => "nan"
+}
+
+test "every kind of NaN prints the same" {
+  for bits in [infinity_bits + 1, sign_bit + infinity_bits + 1, u64.max_value()] {
+    expect to_text(F64.from_bits(bits)) == "nan"
+  }
+}
+
+test "each count of digits is laid out right, in each place" {
+  set_time_limit(120s)
+  for count in 1..=17 {
+    for exponent in -25..=20 {
+      value = F64.from_decimal(12_345_678_912_345_678 / 10.pow(17 - count), exponent)
+      expect to_text(value) == model.text_of(value.bits())
+      expect to_text(-value) == model.text_of((-value).bits())
+    }
+  }
+}
+
+test "every exponent is written" {
+  for exponent in -323..=308 {
+    if -4 <= exponent <= 15 { continue }
+    expect to_text(F64.from_decimal(1, exponent)) == "1e{exponent}"
+  }
+}
+
+test "random values print as the model says" (seed: u64) {
+  var rng = random.new(seed)
+  for _ in 0..10 {
+    value = F64.from_bits(rng.next())
+    if value.is_finite() { expect to_text(value) == model.text_of(value.bits()) }
+  }
+}
+
+test "a buffer of any size gets the whole text and nothing else, or is left alone" (value: F64) {
+  text = to_text(value)
+  for size in 0..=40 {
+    var buffer = List.filled(size, u8('#'))
+    if size < text.size {
+      expect write(value, edit buffer) fails BufferTooSmall { needed: text.size }
+      expect buffer.all(byte => byte == '#')
+    } else {
+      expect write(value, edit buffer) == text.size
+      expect buffer == text.pad_end(size, '#').bytes
+    }
+  }
+}
