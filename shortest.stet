@@ -1,10 +1,12 @@
-// Prints doubles as the shortest decimals that read back exactly.
+// Prints doubles as the shortest decimals that read back exactly, and reads them back.
 
 pub module
 
 import ./src/binary { infinity_bits, sign_bit }
 import ./src/digits
 import ./src/layout
+import ./src/nearest
+import ./src/syntax
 
 // The size of the longest text, such as -2.2250738585072014e-308.
 pub const max_size = 24
@@ -15,6 +17,9 @@ pub data BufferTooSmall { needed: Size }
 BufferTooSmall is Shown {
   fn text(self) -> Text { "the number needs a buffer of {@needed} bytes" }
 }
+
+// The text stops being a number at `offset`, which is its size if it ends too soon.
+pub type NotANumber = syntax.NotANumber
 
 // Writes a value at the start of the buffer, in ASCII, and returns how many bytes that took.
 pub fn write(value: F64, edit buffer: [u8]) -> Size fails BufferTooSmall {
@@ -30,6 +35,30 @@ pub fn to_text(value: F64) -> Text {
   var buffer = [u8(0); max_size]
   size = write(value, edit buffer) catch _ { never }
   buffer[..size].utf8() else panic("a number's text is ASCII")
+}
+
+// Returns the double that's nearest to a decimal of any length, and gives a tie to the even one. A
+// number that's too large becomes an infinity, and one that's too small becomes a zero.
+//
+// The whole text has to be the number, as in "1.3", "-.5", "+2." or "6.02E23", with no spaces. It
+// can also be "inf", "infinity" or "nan", in any case and with a sign.
+pub fn parse(text: [u8]) -> F64 fails NotANumber {
+  (is_negative, start) = syntax.scan_sign(text, 0)
+  sign = u64(is_negative) << 63
+  numeral = syntax.scan_numeral(text, start) catch problem {
+    magnitude = parse_word(text[start..]) else fail problem
+    return F64.from_bits(sign | magnitude)
+  }
+
+  F64.from_bits(sign | nearest.round_exactly(numeral))
+}
+
+fn parse_word(word: [u8]) -> u64? {
+  if word.equals_no_case_ascii("inf") or word.equals_no_case_ascii("infinity") {
+    return infinity_bits
+  }
+
+  if word.equals_no_case_ascii("nan") { binary.nan_bits } else { none }
 }
 
 inline fn write_with_leftovers(value: F64, edit out: [u8]) -> Size {

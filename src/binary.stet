@@ -4,6 +4,7 @@ pub const fraction_bits = 52
 pub const hidden_bit: u64 = 1 << fraction_bits
 pub const sign_bit: u64 = 1 << 63
 pub const infinity_bits: u64 = 0x7ff << fraction_bits
+pub const nan_bits: u64 = 0xfff << (fraction_bits - 1)
 
 pub const min_exponent = -1074
 pub const max_exponent = 971
@@ -25,6 +26,14 @@ pub inline fn unpack(magnitude: Magnitude) -> Binary {
   }
 
   Binary { significand: fraction + hidden_bit, exponent: biased - 1 + min_exponent }
+}
+
+// Returns the bits of significand * 2^exponent. The significand has its hidden bit unless it's
+// subnormal. If rounding has taken it to 2^53, it carries into the exponent, and may give infinity.
+pub inline fn pack(significand: u64, exponent: Exponent) -> u64 {
+  require significand <= 1 << 53
+
+  (u64(exponent - min_exponent) << fraction_bits) + significand
 }
 
 // At a power of two, the double below is half as far away as the one above. The smallest normal

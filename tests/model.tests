@@ -76,3 +76,13 @@ pub fn text_of(bits: u64) -> Text {
   if point >= digits.size { return digits.pad_end(point, '0') }
   "{digits[..point]}.{digits[point..]}"
 }
+
+// Whether these are the bits of the double that a number rounds to, which may be 0 or infinity.
+pub fn rounds_to(number: Fraction, bits: u64) -> Bool {
+  value = value_of(bits)
+  margin_below = if bits == 0 { 1 } else { number.compare(value.halfway_to(value_of(bits - 1))) }
+  is_infinite = bits == 0x7ff << 52
+  margin_above = if is_infinite { 1 } else { value.halfway_to(value_of(bits + 1)).compare(number) }
+  margin = min(margin_below, margin_above)
+  margin > 0 or (margin == 0 and bits % 2 == 0)
+}
