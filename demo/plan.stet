@@ -1,0 +1,40 @@
+// A kite's plan, and the text that it's saved as: a line such as `spine = 1.3` for each measure.
+
+import shortest
+
+pub data Measure { name: Text, value: F64 }
+pub data Plan { measures: List<Measure> }
+pub data BadLine { number: Int, reason: Text }
+
+BadLine is Shown {
+  fn text(self) -> Text { "line {@number}: {@reason}" }
+}
+
+pub fn Plan.encode(self) -> List<u8> {
+  var file = List<u8>(), buffer = [u8(0); shortest.max_size]
+  for measure in @measures {
+    size = shortest.write(measure.value, edit buffer) catch _ { never }
+    file.extend("{measure.name} = ")
+    file.extend(buffer[..size])
+    file.push('\n')
+  }
+
+  file
+}
+
+pub fn decode(file: Str) -> Plan fails BadLine {
+  var measures = List<Measure>()
+  for index, line in file.lines() {
+    if line.is_blank() { continue }
+    number = index + 1
+    (name, rest) = line.cut_last('=')
+    written = (rest else fail BadLine { number, reason: "there's no =" }).trim()
+    value = shortest.parse(written) catch _ {
+      fail BadLine { number, reason: "{written} isn't a number" }
+    }
+
+    measures.push(Measure { name: name.trim(), value })
+  }
+
+  Plan { measures }
+}
