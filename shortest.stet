@@ -50,7 +50,7 @@ pub fn parse(text: [u8]) -> F64 fails NotANumber {
     return F64.from_bits(sign | magnitude)
   }
 
-  F64.from_bits(sign | nearest.round_exactly(numeral))
+  F64.from_bits(sign | nearest.round(numeral))
 }
 
 fn parse_word(word: [u8]) -> u64? {

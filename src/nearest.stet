@@ -1,7 +1,11 @@
 // Finds the double that's nearest to a decimal. A tie goes to the even significand.
+//
+// One multiplication by a scaled power nearly always decides it, as in the Eisel-Lemire method. Big
+// numbers are only used when that lands too near halfway between two doubles.
 
 import big { Nat }
 import ./binary { fraction_bits, infinity_bits, max_exponent, min_exponent }
+import ./powers { Power, floor_log2_pow10 }
 import ./syntax { Numeral }
 
 // A number whose first digit is outside these places rounds to zero or to infinity.
@@ -12,8 +16,55 @@ const max_place = 308
 // them, all that matters is whether any digit isn't 0.
 const decisive_digits = 768
 
+// Any number with this many digits fits in a u64.
+const word_digits = 19
+
 // Returns the double's bits.
-pub fn round_exactly(numeral: Numeral) -> u64 {
+pub inline fn round(numeral: Numeral) -> u64 {
+  if numeral.size() > word_digits { return round_long(numeral) }
+  estimate(numeral.low_bits, numeral.exponent) else round_exactly(numeral)
+}
+
+fn round_long(numeral: Numeral) -> u64 {
+  first = numeral.leading_zeros()
+  dropped = numeral.size() - first - word_digits
+  if dropped <= 0 {
+    return estimate(numeral.low_bits, numeral.exponent) else round_exactly(numeral)
+  }
+
+  var leading = u64(0)
+  for index in first..first + word_digits { leading = leading * 10 + u64(numeral.digit(index)) }
+
+  // The number is between these two, so if they round alike, it does too.
+  tens = numeral.exponent + dropped
+  if estimate(leading, tens) is some(bits) and estimate(leading + 1, tens) == bits { return bits }
+  round_exactly(numeral)
+}
+
+// Returns the bits of the double nearest to digits * 10^tens, or none if it can't be sure of them.
+inline fn estimate(digits: u64, tens: Int) -> u64? {
+  if digits == 0 { return 0 }
+  power = try Power.of(tens)
+  zeros = digits.leading_zeros()
+  product = powers.scaled(power).times(digits <<% zeros)
+
+  // The number is about product.high * 2^twos, and product.high has 63 or 64 bits.
+  twos = floor_log2_pow10(power) + 1 - zeros
+  exponent = max(twos + 10 + Int(product.high >> 63), min_exponent)
+  if exponent > max_exponent { return infinity_bits }
+  extra_bits = exponent - twos
+  if extra_bits > 63 { return none }
+
+  // The table rounds down, so the true product is larger by less than one in its middle word. That
+  // only matters if this one is halfway between two doubles, or just short of it.
+  half = u64(1) << (extra_bits - 1)
+  extra = product.high & (2 * half - 1)
+  if product.middle == 0 and extra == half { return none }
+  if product.middle == u64.max_value() and extra == half - 1 { return none }
+  binary.pack((product.high >> extra_bits) + u64(extra >= half), exponent)
+}
+
+fn round_exactly(numeral: Numeral) -> u64 {
   first = numeral.leading_zeros()
   place = numeral.exponent + numeral.size() - first - 1
   if first == numeral.size() or place < min_place { return 0 }

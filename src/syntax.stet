@@ -13,7 +13,8 @@ const huge_exponent = 1 << 58
 
 // A number without its sign. Its value is all of its digits, as one whole number, times
 // 10^exponent.
-pub data Numeral { whole: [u8], fraction: [u8], exponent: Int }
+// `low_bits` is that whole number modulo 2^64.
+pub data Numeral { whole: [u8], fraction: [u8], exponent: Int, low_bits: u64 }
 
 pub inline fn Numeral.size(self) -> Int { @whole.size + @fraction.size }
 
@@ -38,23 +39,49 @@ pub inline fn scan_sign(text: [u8], at: Size) -> (Bool, Size) {
 pub inline fn scan_numeral(text: [u8], start: Size) -> Numeral fails NotANumber {
   require start <= text.size
 
-  var at = skip_digits(text, start)
+  var low_bits = u64(0)
+  var at = scan_digits(text, start, edit low_bits)
   whole = text[start..at]
   var fraction = text[at..at]
   if at < text.size and text[at] == '.' {
-    end = skip_digits(text, at + 1)
+    end = scan_digits(text, scan_eights(text, at + 1, edit low_bits), edit low_bits)
     fraction = text[at + 1..end]
     at = end
   }
 
   if whole.size + fraction.size == 0 { fail NotANumber { offset: at } }
   exponent = if at < text.size { scan_exponent(text, at) } else { 0 }
-  Numeral { whole, fraction, exponent: exponent - fraction.size }
+  Numeral { whole, fraction, exponent: exponent - fraction.size, low_bits }
 }
 
-inline fn skip_digits(text: [u8], start: Size) -> Size {
+// Appends a run of digits to `number`, modulo 2^64, and returns where the run ends.
+inline fn scan_digits(text: [u8], start: Size, edit number: u64) -> Size {
   var at = start
-  while at < text.size and text[at].is_digit() { at += 1 }
+  while at < text.size and text[at].is_digit() {
+    number = number *% 10 +% u64(text[at] - '0')
+    at += 1
+  }
+
+  at
+}
+
+// Does the same for as long as there are eight digits in a row.
+inline fn scan_eights(text: [u8], start: Size, edit number: u64) -> Size {
+  var at = start
+  while at + 8 <= text.size {
+    word = text.load_le64(at)
+    ones = word -% 0x3030_3030_3030_3030
+
+    // A byte below '0' gets its top bit from that subtraction, and one above '9' from this sum.
+    if ((ones | (word +% 0x4646_4646_4646_4646)) & 0x8080_8080_8080_8080) != 0 { break }
+
+    // Each round joins every lane with its neighbor.
+    twos = ((ones *% (10 * (1 << 8) + 1)) >> 8) & 0x00ff_00ff_00ff_00ff
+    fours = ((twos *% (100 * (1 << 16) + 1)) >> 16) & 0x0000_ffff_0000_ffff
+    number = number *% 100_000_000 +% ((fours *% (10_000 * (1 << 32) + 1)) >> 32)
+    at += 8
+  }
+
   at
 }
 
