@@ -5,14 +5,67 @@
 // shortest if it's there. Otherwise the whole numbers in it are equally short, and the closest is
 // one of the two next to the value.
 
-import ./binary { Binary, Exponent }
+import hint
+import ./binary { Binary, Exponent, hidden_bit }
 import ./powers { Scaled, floor_log2_pow10 }
 
-// The number digits * 10^exponent. The digits may end in zeros.
-pub data Digits { digits: u64, exponent: Int }
+// A number as 17 digits, which may end in zeros. The first isn't 0, and stands for 10^place.
+pub data Digits { first_sixteen: u64, last: u64, place: Int }
+
+const smallest_of_sixteen: u64 = 1_000_000_000_000_000
+
+// The estimate's fractions count 2^-64ths. Each is too low by less than 2, or by less than 20 once
+// it's multiplied by ten, so a comparison that's won by more than this margin is right.
+const margin: u64 = 32
+const half: u64 = 1 << 63
 
 // The value can't be zero.
-pub fn shortest(value: Binary) -> Digits {
+pub inline fn shortest(value: Binary) -> Digits {
+  if value.significand > hidden_bit and estimate(value) is some(digits) { return digits }
+  find_exactly(value)
+}
+
+// Decides with one product in place of three, or returns none if any comparison is too close to
+// call. It scales by a further tenth, so the multiples of ten become the whole numbers.
+inline fn estimate(value: Binary) -> Digits? {
+  require value.significand > hidden_bit
+
+  exponent = interval_log10(value.exponent, false) + 1
+  power = powers.scaled(-exponent)
+  shift = value.exponent + floor_log2_pow10(-exponent) + 5
+  sixteenths = power.times(value.significand << shift)
+  whole = sixteenths.high >> 4
+  fraction = (sixteenths.high <<% 60) | (sixteenths.middle >> 4)
+
+  // The interval reaches this far to each side, which is at least 0.05 and less than 0.5.
+  reach = power.high >> (5 - shift)
+  upper_end = fraction +% reach
+  past_tenth = fraction *% 10
+  if is_close(fraction, reach) or is_close(upper_end, 0) or is_close(past_tenth, half) {
+    return none
+  }
+
+  // Which of these holds is close to random, so there are no branches from here on.
+  holds_above = upper_end < fraction
+  holds_whole = holds_above | (fraction < reach)
+  tenths = fraction.mul_high(10) + (past_tenth >> 63)
+  leading = whole + u64(holds_above)
+  last = tenths * u64(not holds_whole)
+
+  // The whole part has 15 or 16 digits. If it has 15, the last digit moves up to join it.
+  is_short = u64(leading < smallest_of_sixteen)
+  Digits {
+    first_sixteen: leading + is_short * (leading * 9 + last),
+    last: last * (1 - is_short),
+    place: exponent + 15 - Int(is_short),
+  }
+}
+
+// Compares two fractions around a circle, so 0.999… is close to 0.
+inline fn is_close(a: u64, b: u64) -> Bool { a -% b +% margin <= 2 * margin }
+
+fn find_exactly(value: Binary) -> Digits {
+  hint.no_inline()
   is_lopsided = value.is_lopsided()
   exponent = interval_log10(value.exponent, is_lopsided)
   power = powers.scaled(-exponent)
@@ -29,15 +82,28 @@ pub fn shortest(value: Binary) -> Digits {
   highest = upper_end - (value.significand & 1)
 
   ten_below = middle / 40 * 10
-  if lowest <= ten_below * 4 { return Digits { digits: ten_below, exponent } }
-  if (ten_below + 10) * 4 <= highest { return Digits { digits: ten_below + 10, exponent } }
+  if lowest <= ten_below * 4 { return pad(ten_below, exponent) }
+  if (ten_below + 10) * 4 <= highest { return pad(ten_below + 10, exponent) }
 
   // Where the number above is the closer, it's in the interval, which reaches at least half a unit
   // up. But a lopsided interval can leave out the number below.
   below = middle / 4
   halfway = below * 4 + 2
   is_above_closer = middle > halfway or (middle == halfway and below % 2 == 1)
-  Digits { digits: below + u64(is_above_closer or below * 4 < lowest), exponent }
+  pad(below + u64(is_above_closer or below * 4 < lowest), exponent)
+}
+
+// Returns number * 10^exponent.
+inline fn pad(number: u64, exponent: Int) -> Digits {
+  require number > 0
+
+  var padded = number, place = exponent + 16
+  while padded < 10 * smallest_of_sixteen {
+    padded *= 10
+    place -= 1
+  }
+
+  Digits { first_sixteen: padded / 10, last: padded % 10, place }
 }
 
 // Returns log10 of the interval's width, rounded down. That width is 2^exponent, or 3/4 of that if

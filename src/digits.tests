@@ -5,10 +5,14 @@ import ./binary { hidden_bit, infinity_bits, max_exponent, min_exponent }
 
 fn found(bits: u64) -> Found {
   decimal = shortest(binary.unpack(bits))
-  model.without_zeros(decimal.digits, decimal.exponent)
+  model.without_zeros(decimal.first_sixteen * 10 + decimal.last, decimal.place - 16)
 }
 
-fn check(bits: u64) { expect (bits, found(bits)) == (bits, model.search(bits)) }
+// The estimate decides most values, so this tries the exact method on them too.
+fn check(bits: u64) {
+  expect (bits, found(bits)) == (bits, model.search(bits))
+  expect find_exactly(binary.unpack(bits)) == shortest(binary.unpack(bits))
+}
 
 test "the code and the search both give known answers" {
   known: List<(F64, u64, Int)> = [
@@ -99,5 +103,21 @@ test "values that barely miss a decimal or a tie agree with the search" {
     below = (field - 1) * hidden_bit + halves / 2
     check(below)
     check(below + 1)
+  }
+}
+
+test "the estimate decides ordinary values, and leaves ties alone" {
+  expect estimate(binary.unpack(F64(1.3).bits())) is not none
+  expect estimate(binary.unpack(F64.max_value().bits())) is not none
+  expect estimate(binary.unpack(F64(1e23).bits())) is none
+  expect estimate(binary.unpack(F64(1125899906842624.25).bits())) is none
+}
+
+// The count of digits changes here, so the estimate has to move its last digit.
+test "the values around every power of ten agree with the search" {
+  set_time_limit(120s)
+  for tens in -322..=308 {
+    middle = F64.from_decimal(1, tens).bits()
+    for bits in middle - 2..=middle + 2 { check(bits) }
   }
 }

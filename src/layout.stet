@@ -88,17 +88,20 @@ inline fn store_digits(spelled: Spelled, at: Int, edit out: [u8]) {
 }
 
 inline fn spell(number: Digits) -> Spelled {
-  var digits = number.digits, place = number.exponent + 16
-  while digits < 10_000_000_000_000_000 {
-    digits *= 10
-    place -= 1
+  front = spread(number.first_sixteen / 100_000_000)
+  rest = number.first_sixteen % 100_000_000
+  place = number.place
+
+  // Most numbers that were typed have no more than eight digits.
+  if (rest | number.last) == 0 {
+    count = used_bytes(front)
+    return Spelled { front: front | eight_zeros, back: eight_zeros, last: '0', count, place }
   }
 
-  front = spread(digits / 1_000_000_000)
-  back = spread(digits / 10 % 100_000_000)
-  last = u8(digits % 10)
-  count = if last != 0 { 17 } else if back != 0 { 8 + used_bytes(back) } else { used_bytes(front) }
-  Spelled { front: front | eight_zeros, back: back | eight_zeros, last: last + '0', count, place }
+  back = spread(rest)
+  count = max(8 + used_bytes(back), 17 * Int(number.last != 0))
+  last = u8(number.last) + '0'
+  Spelled { front: front | eight_zeros, back: back | eight_zeros, last, count, place }
 }
 
 inline fn used_bytes(word: u64) -> Int { (word.bit_width() + 7) >> 3 }
