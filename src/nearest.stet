@@ -19,9 +19,18 @@ const decisive_digits = 768
 // Any number with this many digits fits in a u64.
 const word_digits = 19
 
+// The powers of ten that a double holds exactly.
+const exact_powers: List<F64> = List.filled_by(23, n => F64(5.pow(n)) * F64(1 << n))
+
 // Returns the double's bits.
 pub inline fn round(numeral: Numeral) -> u64 {
   if numeral.size() > word_digits { return round_long(numeral) }
+
+  // If the digits and the power of ten are both doubles, one division rounds correctly.
+  if numeral.low_bits <= 1 << 53 and 0 <= -numeral.exponent < exact_powers.size {
+    return (F64(Int(numeral.low_bits)) / exact_powers[-numeral.exponent]).bits()
+  }
+
   estimate(numeral.low_bits, numeral.exponent) else round_exactly(numeral)
 }
 

@@ -37,3 +37,12 @@ test "19 digits that barely miss a tie or a double round correctly" {
     }
   }
 }
+
+test "the one division is only used where it's exact" {
+  for tens in -25..=2 {
+    for digits in (u64(1) << 53) - 20..(u64(1) << 53) + 20 {
+      text = "{digits}e{tens}"
+      expect model.rounds_to(fraction(nat(digits), 0, tens), round(syntax.scan_numeral(text, 0)))
+    }
+  }
+}
