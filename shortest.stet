@@ -23,6 +23,14 @@ pub type NotANumber = syntax.NotANumber
 
 // Writes a value at the start of the buffer, in ASCII, and returns how many bytes that took.
 pub fn write(value: F64, edit buffer: [u8]) -> Size fails BufferTooSmall {
+  claim never allocates
+  claim terminates
+  claim if succeeds { buffer[result..] == (old buffer)[result..] } else { buffer == old buffer }
+  claim if buffer.size >= max_size { succeeds }
+  tested claim if succeeds and not value.is_nan() { reads_as(buffer[..result], value) }
+
+  // Writing here first costs about a tenth more, and keeps the leftovers out of the caller's
+  // buffer.
   var scratch = [u8(0); 32]
   size = write_with_leftovers(value, edit scratch)
   if size > buffer.size { fail BufferTooSmall { needed: size } }
@@ -43,6 +51,8 @@ pub fn to_text(value: F64) -> Text {
 // The whole text has to be the number, as in "1.3", "-.5", "+2." or "6.02E23", with no spaces. It
 // can also be "inf", "infinity" or "nan", in any case and with a sign.
 pub fn parse(text: [u8]) -> F64 fails NotANumber {
+  claim terminates
+
   (is_negative, start) = syntax.scan_sign(text, 0)
   sign = u64(is_negative) << 63
   numeral = syntax.scan_numeral(text, start) catch problem {
@@ -51,6 +61,10 @@ pub fn parse(text: [u8]) -> F64 fails NotANumber {
   }
 
   F64.from_bits(sign | nearest.round(numeral))
+}
+
+fn reads_as(text: [u8], value: F64) -> Bool {
+  (parse(text) catch _ { return false }).bits() == value.bits()
 }
 
 fn parse_word(word: [u8]) -> u64? {
