@@ -137,3 +137,28 @@ test "a long run of zeros can be made up for by the exponent" {
   expect parse("{zeros}1.3{zeros}") == 1.3
   expect parse("1.3e{zeros}1") == 13.0
 }
+
+test "every short text is read or refused as by the standard library, apart from overflow" {
+  set_time_limit(120s)
+  alphabet = "07.e+-x"
+  for size in 0..=6 {
+    for code in 0..alphabet.size.pow(size) {
+      text = List.filled_by(size, i => alphabet[code / alphabet.size.pow(i) % alphabet.size])
+      expect (text, bits_if_read(text)) == (text, std_reading(text).map(value => value.bits()))
+    }
+  }
+}
+
+test "any bytes are read, or refused at an offset inside them" (text: List<u8>) {
+  _ = parse(text) catch problem { expect problem.offset <= text.size }
+}
+
+fn bits_if_read(text: [u8]) -> u64? {
+  (parse(text) catch _ { return none }).bits()
+}
+
+// The standard library refuses a number that's too large, which this package rounds to infinity.
+// Such a text is well formed, so it's accepted once its sevens are zeros.
+fn std_reading(text: [u8]) -> F64? {
+  text.to_float() else text.replace("7", "0").to_float().map(zero => F64.infinity().copysign(zero))
+}
