@@ -5,7 +5,6 @@
 // shortest if it's there. Otherwise the whole numbers in it are equally short, and the closest is
 // one of the two next to the value.
 
-import hint
 import ./binary { Binary, Exponent, hidden_bit }
 import ./powers { Scaled, floor_log2_pow10 }
 
@@ -65,7 +64,6 @@ inline fn estimate(value: Binary) -> Digits? {
 inline fn is_close(a: u64, b: u64) -> Bool { a -% b +% margin <= 2 * margin }
 
 fn find_exactly(value: Binary) -> Digits {
-  hint.no_inline()
   is_lopsided = value.is_lopsided()
   exponent = interval_log10(value.exponent, is_lopsided)
   power = powers.scaled(-exponent)
