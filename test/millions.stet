@@ -1,4 +1,4 @@
-// Prints and reads four million values, and compares the digits with the standard library's, which
+// Prints and reads five million values, and compares the digits with the standard library's, which
 // someone else wrote.
 
 import random
