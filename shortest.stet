@@ -25,17 +25,17 @@ pub type NotANumber = syntax.NotANumber
 pub fn write(value: F64, edit buffer: [u8]) -> Size fails BufferTooSmall {
   claim never allocates
   claim terminates
-  claim if succeeds { buffer[result..] == (old buffer)[result..] } else { buffer == old buffer }
-  claim if buffer.size >= max_size { succeeds }
+  tested claim if succeeds {
+    buffer[result..] == (old buffer)[result..]
+  } else {
+    buffer == old buffer
+  }
+
+  tested claim if buffer.size >= max_size { succeeds }
   tested claim if succeeds and not value.is_nan() { reads_as(buffer[..result], value) }
 
-  // Writing here first costs about a tenth more, and keeps the leftovers out of the caller's
-  // buffer.
-  var scratch = [u8(0); 32]
-  size = write_with_leftovers(value, edit scratch)
-  if size > buffer.size { fail BufferTooSmall { needed: size } }
-  buffer[..size].copy_from(scratch[..size])
-  size
+  if buffer.size >= max_size { return write_with_room(value, edit buffer) }
+  write_if_fits(value, edit buffer)
 }
 
 // Returns what `write` would write, as a new Text.
@@ -75,18 +75,29 @@ fn parse_word(word: [u8]) -> u64? {
   if word.equals_no_case_ascii("nan") { binary.nan_bits } else { none }
 }
 
-inline fn write_with_leftovers(value: F64, edit out: [u8]) -> Size {
-  require out.size >= 1 + layout.room
+fn write_if_fits(value: F64, edit buffer: [u8]) -> Size fails BufferTooSmall {
+  var scratch = [u8(0); max_size]
+  size = write_with_room(value, edit scratch)
+  if size > buffer.size { fail BufferTooSmall { needed: size } }
+  buffer[..size].copy_from(scratch[..size])
+  size
+}
+
+simd fn write_with_room(value: F64, edit out: [u8]) -> Size {
+  require out.size >= layout.room
 
   magnitude = value.bits() & ~sign_bit
+  is_negative = value.bits() >= sign_bit
   if magnitude > infinity_bits { return write_word("nan", edit out) }
+  if magnitude == infinity_bits {
+    return write_word(if is_negative { "-inf" } else { "inf" }, edit out)
+  }
 
-  // If there's no sign, what follows overwrites this one.
-  out[0] = '-'
-  start = Int(value.bits() >> 63)
-  if magnitude == infinity_bits { return start + write_word("inf", edit out[start..]) }
-  if magnitude == 0 { return start + write_word("0", edit out[start..]) }
-  start + layout.write(digits.shortest(binary.unpack(magnitude)), edit out[start..])
+  if magnitude == 0 {
+    return write_word(if is_negative { "-0" } else { "0" }, edit out)
+  }
+
+  layout.write(digits.shortest(binary.unpack(magnitude)), is_negative, edit out)
 }
 
 inline fn write_word(word: Str, edit out: [u8]) -> Size {

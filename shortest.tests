@@ -54,6 +54,21 @@ test "random values print as the model says" (seed: u64) {
   }
 }
 
+// The first word is read and stored again, so each byte here is different.
+test "a text of each size and form leaves the bytes after it as they were" {
+  before = List.filled_by(40, i => u8(200 + i))
+  for count in 1..=17 {
+    for exponent in [-300, -30, -20, -17, -8, -5, -4, -3, -2, -1, 0, 1, 2, 8, 16, 200] {
+      magnitude = F64.from_decimal(12_345_678_912_345_678 / 10.pow(17 - count), exponent)
+      for value in [magnitude, -magnitude] {
+        var buffer = copy before
+        size = write(value, edit buffer)
+        expect buffer == concat([model.text_of(value.bits()), before[size..]])
+      }
+    }
+  }
+}
+
 test "a buffer of any size gets the whole text and nothing else, or is left alone" (value: F64) {
   text = to_text(value)
   for size in 0..=40 {

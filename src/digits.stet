@@ -8,10 +8,18 @@
 import ./binary { Binary, Exponent, hidden_bit }
 import ./powers { Scaled, floor_log2_pow10 }
 
-// A number as 17 digits, which may end in zeros. The first isn't 0, and stands for 10^place.
-pub data Digits { first_sixteen: u64, last: u64, place: Int }
+// The number (leading + last / 10) * 10^exponent. `leading` has 15 or 16 digits, and the number may
+// end in zeros.
+pub data Digits { leading: u64, last: Digit, exponent: Int }
+
+type Digit = u8 where it <= 9
 
 const smallest_of_sixteen: u64 = 1_000_000_000_000_000
+
+pub inline fn Digits.is_short(self) -> Bool { @leading < smallest_of_sixteen }
+
+// The first digit stands for 10^place.
+pub inline fn Digits.place(self) -> Int { @exponent + 15 - Int(@is_short()) }
 
 // The estimate's fractions count 2^-64ths. Each is too low by less than 2, or by less than 20 once
 // it's multiplied by ten, so a comparison that's won by more than this margin is right.
@@ -48,16 +56,7 @@ inline fn estimate(value: Binary) -> Digits? {
   holds_above = upper_end < fraction
   holds_whole = holds_above | (fraction < reach)
   tenths = fraction.mul_high(10) + (past_tenth >> 63)
-  leading = whole + u64(holds_above)
-  last = tenths * u64(not holds_whole)
-
-  // The whole part has 15 or 16 digits. If it has 15, the last digit moves up to join it.
-  is_short = u64(leading < smallest_of_sixteen)
-  Digits {
-    first_sixteen: leading + is_short * (leading * 9 + last),
-    last: last * (1 - is_short),
-    place: exponent + 15 - Int(is_short),
-  }
+  Digits { leading: whole + u64(holds_above), last: u8(tenths * u64(not holds_whole)), exponent }
 }
 
 // Compares two fractions around a circle, so 0.999… is close to 0.
@@ -95,13 +94,13 @@ fn find_exactly(value: Binary) -> Digits {
 inline fn pad(number: u64, exponent: Int) -> Digits {
   require number > 0
 
-  var padded = number, place = exponent + 16
+  var padded = number, tens = exponent + 1
   while padded < 10 * smallest_of_sixteen {
     padded *= 10
-    place -= 1
+    tens -= 1
   }
 
-  Digits { first_sixteen: padded / 10, last: padded % 10, place }
+  Digits { leading: padded / 10, last: u8(padded % 10), exponent: tens }
 }
 
 // Returns log10 of the interval's width, rounded down. That width is 2^exponent, or 3/4 of that if

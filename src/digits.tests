@@ -3,15 +3,16 @@ import ../tests/exact { fraction, nat }
 import ../tests/model { Found }
 import ./binary { hidden_bit, infinity_bits, max_exponent, min_exponent }
 
-fn found(bits: u64) -> Found {
-  decimal = shortest(binary.unpack(bits))
-  model.without_zeros(decimal.first_sixteen * 10 + decimal.last, decimal.place - 16)
+fn Digits.trimmed(self) -> Found {
+  model.without_zeros(@leading * 10 + u64(@last), @exponent - 1)
 }
+
+fn found(bits: u64) -> Found { shortest(binary.unpack(bits)).trimmed() }
 
 // The estimate decides most values, so this tries the exact method on them too.
 fn check(bits: u64) {
   expect (bits, found(bits)) == (bits, model.search(bits))
-  expect find_exactly(binary.unpack(bits)) == shortest(binary.unpack(bits))
+  expect find_exactly(binary.unpack(bits)).trimmed() == found(bits)
 }
 
 test "the code and the search both give known answers" {
@@ -113,7 +114,7 @@ test "the estimate decides ordinary values, and leaves ties alone" {
   expect estimate(binary.unpack(F64(1125899906842624.25).bits())) is none
 }
 
-// The count of digits changes here, so the estimate has to move its last digit.
+// The count of digits changes here, and with it the layout.
 test "the values around every power of ten agree with the search" {
   set_time_limit(120s)
   for tens in -322..=308 {

@@ -1,12 +1,13 @@
-// Writes digits as text, eight at a time.
+// Writes digits as text, without a branch that depends on how many there are.
 //
-// Every store is a whole word, and later ones overwrite what earlier ones got wrong. So there's no
-// loop over the digits, but the bytes after the text hold leftovers.
+// All of the digits are worked out together, one in each lane of a vector. A template then moves
+// them to their places among the sign, the point and any leading zeros.
 
+import masks
 import ./digits { Digits }
 
-// The furthest store is an exponent's word, after 17 digits and a point.
-pub const room = 26
+// The size of the longest text, such as -2.2250738585072014e-308.
+pub const room = 24
 
 // A number is written with no exponent if its first digit is in one of these places.
 const min_plain_place = -4
@@ -15,104 +16,143 @@ const max_plain_place = 15
 const min_place = -324
 const max_place = 308
 
-const eight_zeros: u64 = 0x3030_3030_3030_3030
-const zero_point_zeros: u64 = 0x3030_3030_3030_2e30  // "0.000000"
+type PlainPlace = Int where min_plain_place <= it <= max_plain_place
+type TextSize = u8 where 1 <= it < room
 
-// The text of each exponent, such as "e-7", with its size in the top byte.
-const suffixes: List<u64> = List.filled_by(max_place - min_place + 1, i => suffix(i + min_place))
+// Each byte of `text` is either a character or `digit_mark` plus a lane. `sizes` has the size of
+// the text for each number of zeros that the 17 digits may end in.
+data Template { text: [u8; room], sizes: [TextSize; 18] }
 
-fn suffix(place: Int) -> u64 {
-  text = "e{place}"
-  var bytes = [u8(0); 8]
-  bytes[..text.size].copy_from(text)
-  bytes[7] = u8(text.size)
-  bytes.load_le64(0)
+// A mark is above every digit, and no other character of a template is.
+const digit_mark: u8 = 0x40
+
+// There are 17 digits and 16 lanes, so the last digit shares the first one's lane.
+const shared_lane = 15
+
+const templates: List<Template> = List.filled_by(
+  4 * (max_plain_place - min_plain_place + 1),
+  i => template(i / 4 + min_plain_place, is_short: i % 4 >= 2, is_negative: i % 2 == 1),
+)
+
+fn template(place: Int, is_short: Bool, is_negative: Bool) -> Template {
+  var text = List<u8>()
+  if is_negative { text.push('-') }
+  point = text.size + max(place, 0) + 1
+  text.grow_by(max(-place, 0), '0')
+  for lane in reverse 0..16 - Int(is_short) { text.push(digit_mark + u8(lane)) }
+  text.push(digit_mark + shared_lane)
+  text.insert(point, '.')
+
+  var made = Template { text: [u8('0'); room], sizes: [TextSize(1); 18] }
+  made.text[..text.size].copy_from(text)
+  for zeros in 0..18 {
+    end = text.size - zeros
+    made.sizes[zeros] = u8(if end > point + 1 { end } else { point })
+  }
+
+  made
 }
 
-// A number as 17 ASCII digits, of which the first isn't 0. Only zeros follow the first `count`.
-// The first digit stands for 10^place.
-data Spelled { front: u64, back: u64, last: u8, count: Int, place: Int }
+// For each size of text, the bytes of the buffer's first word that it doesn't reach.
+const spared_bytes: List<u64> =
+  List.filled_by(room, size => if size < 8 { u64.max_value() <<% (8 * size) } else { 0 })
 
-// Writes a number that isn't zero, and returns the size of its text.
-pub inline fn write(number: Digits, edit out: [u8]) -> Int {
+data Suffix { text: [u8; 5], size: SuffixSize }
+type SuffixSize = u8 where 3 <= it <= 5
+
+// The text of each exponent, such as "e-7". No place that's plain has one that's too short.
+const suffixes: List<Suffix> = List.filled_by(max_place - min_place + 1, i => suffix(i + min_place))
+
+fn suffix(place: Int) -> Suffix {
+  text = "e{place}".pad_end(3)
+  var made = Suffix { text: [u8(0); 5], size: u8(text.size) }
+  made.text[..text.size].copy_from(text)
+  made
+}
+
+// Writes a number that isn't zero, and returns the size of its text. The bytes after it keep their
+// values.
+pub inline fn write(number: Digits, is_negative: Bool, edit out: [u8]) -> Size {
   require out.size >= room
 
-  spelled = spell(number)
-  if 0 <= spelled.place <= max_plain_place { return write_plain(spelled, edit out) }
-  if min_plain_place <= spelled.place < 0 { return write_below_one(spelled, edit out) }
-  write_with_exponent(spelled, edit out)
+  place = number.place()
+  is_plain = min_plain_place <= place <= max_plain_place
+  size = write_plain(number, if is_plain { place } else { 0 }, is_negative, edit out)
+  if is_plain { return size }
+  size + write_suffix(suffixes[place - min_place], edit out[size..])
 }
 
-// As in 1.3 or 1200.
-inline fn write_plain(spelled: Spelled, edit out: [u8]) -> Int {
-  point = spelled.place + 1
-  out.store_le64(0, spelled.front)
+// As in 1.3, 1200 or 0.0025.
+inline fn write_plain(
+  number: Digits,
+  place: PlainPlace,
+  is_negative: Bool,
+  edit out: [u8],
+) -> Size {
+  require out.size >= room
 
-  // The word that the point falls in is stored again, one byte further on.
-  if point <= 8 {
-    out.store_le64(point, spelled.front >> (8 * (point - 1)))
-    out.store_le64(9, spelled.back)
-  } else {
-    out.store_le64(8, spelled.back)
-    out.store_le64(point, spelled.back >> (8 * (point - 9)))
+  form = templates[4 * (place - min_plain_place) + 2 * Int(number.is_short()) + Int(is_negative)]
+  var row = spread(number.leading)
+  nonzero = u64(masks.bitmask_x16(k => row[k] == '0')) ^ 0x1_ffff
+  size = Int(form.sizes[(2 * nonzero + u64(number.last != 0)).trailing_zeros()])
+
+  // Three words cover any text, and overlap if it's short. The first goes in last, since only it
+  // has the first digit, and since it may have to put back bytes that the text doesn't reach.
+  before = out.load_le64(0)
+  first = fill(form.text.load_le64(0), 0, row).load_le64(0)
+  row[shared_lane] = number.last + '0'
+  end = max(size - 8, 0)
+  rest = fill(form.text.load_le64(end >> 1), form.text.load_le64(end), row)
+  out.store_le64(end >> 1, rest.load_le64(0))
+  out.store_le64(end, rest.load_le64(8))
+  out.store_le64(0, first ^ ((first ^ before) & spared_bytes[size]))
+  size
+}
+
+// Returns two words of a template, with each mark replaced by the digit in its lane.
+inline fn fill(low: u64, high: u64, row: [u8; 16]) -> [u8; 16] {
+  var text = [u8(0); 16]
+  text.store_le64(0, low)
+  text.store_le64(8, high)
+  for k in 0..16 { text[k] = min(text[k], row[Int(text[k] & 15)]) }
+  text
+}
+
+// Three pairs of bytes cover any suffix.
+inline fn write_suffix(ending: Suffix, edit out: [u8]) -> Size {
+  size = Int(ending.size)
+  out.store_le16(0, ending.text.load_le16(0))
+  out.store_le16(size >> 1, ending.text.load_le16(size >> 1))
+  out.store_le16(size - 2, ending.text.load_le16(size - 2))
+  size
+}
+
+// Returns a number's 16 digits in ASCII, with the last in lane 0. Each round splits every group of
+// digits in two, and divides by multiplying. Adding the quotient times (2^width - divisor) leaves
+// the remainder in the group's lower half, and the quotient in its upper half.
+inline fn spread(n: u64) -> [u8; 16] {
+  eights = [n % 100_000_000, n / 100_000_000]
+  var row = [u8(0); 16], hundreds = [u8(0); 16]
+  for k in 0..2 {
+    quotient = ((eights[k] & 0xffff_ffff) * 109_951_163) >> 40
+    row.store_le64(8 * k, eights[k] + quotient * ((1 << 32) - 10_000))
   }
 
-  out[point] = '.'
-  out[17] = spelled.last
-  if spelled.count > point { spelled.count + 1 } else { point }
-}
-
-// As in 0.0025.
-inline fn write_below_one(spelled: Spelled, edit out: [u8]) -> Int {
-  start = 1 - spelled.place
-  out.store_le64(0, zero_point_zeros)
-  store_digits(spelled, start, edit out)
-  start + spelled.count
-}
-
-// As in 2.5e-7 or 1e16.
-inline fn write_with_exponent(spelled: Spelled, edit out: [u8]) -> Int {
-  store_digits(spelled, 1, edit out)
-  out[0] = u8.wrap(spelled.front)
-  out[1] = '.'
-  end = spelled.count + Int(spelled.count > 1)
-  word = suffixes[spelled.place - min_place]
-  out.store_le64(end, word)
-  end + Int(word >> 56)
-}
-
-inline fn store_digits(spelled: Spelled, at: Int, edit out: [u8]) {
-  out.store_le64(at, spelled.front)
-  out.store_le64(at + 8, spelled.back)
-  out[at + 16] = spelled.last
-}
-
-inline fn spell(number: Digits) -> Spelled {
-  front = spread(number.first_sixteen / 100_000_000)
-  rest = number.first_sixteen % 100_000_000
-  place = number.place
-
-  // Most numbers that were typed have no more than eight digits.
-  if (rest | number.last) == 0 {
-    count = used_bytes(front)
-    return Spelled { front: front | eight_zeros, back: eight_zeros, last: '0', count, place }
+  for k in 0..8 {
+    hundreds.store_le16(2 * k, high_half(row.load_le16(2 * k), 5243) >> 3)
   }
 
-  back = spread(rest)
-  count = max(8 + used_bytes(back), 17 * Int(number.last != 0))
-  last = u8(number.last) + '0'
-  Spelled { front: front | eight_zeros, back: back | eight_zeros, last, count, place }
+  for k in 0..4 {
+    row.store_le32(4 * k, row.load_le32(4 * k) +% hundreds.load_le32(4 * k) *% ((1 << 16) - 100))
+  }
+
+  for k in 0..8 {
+    pair = row.load_le16(2 * k)
+    row.store_le16(2 * k, pair +% high_half(pair, 6554) *% ((1 << 8) - 10))
+  }
+
+  for k in 0..16 { row[k] |= '0' }
+  row
 }
 
-inline fn used_bytes(word: u64) -> Int { (word.bit_width() + 7) >> 3 }
-
-// Returns a number's eight digits, one in each byte, with the first in the lowest. Each round
-// splits every lane in two, and divides them all with one multiplication.
-inline fn spread(n: u64) -> u64 {
-  require n < 100_000_000
-
-  fours = n + (n / 10_000) * ((1 << 32) - 10_000)
-  twos = fours + (((fours * 10_486) >> 20) & 0x7f_0000_007f) * ((1 << 16) - 100)
-  ones = twos + (((twos * 103) >> 10) & 0x000f_000f_000f_000f) * ((1 << 8) - 10)
-  ones.swap_bytes()
-}
+inline fn high_half(a: u16, b: u16) -> u16 { u16((u32(a) * u32(b)) >> 16) }
