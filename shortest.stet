@@ -4,7 +4,8 @@ pub module
 
 import ./src/binary { infinity_bits, sign_bit }
 import ./src/digits
-import ./src/layout
+import ./src/everyday { Binade }
+import ./src/layout { TextSize }
 import ./src/nearest
 import ./src/syntax
 
@@ -83,11 +84,27 @@ fn write_if_fits(value: F64, edit buffer: [u8]) -> Size fails BufferTooSmall {
   size
 }
 
-simd fn write_with_room(value: F64, edit out: [u8]) -> Size {
+inline fn write_with_room(value: F64, edit out: [u8]) -> Size {
   require out.size >= layout.room
 
-  magnitude = value.bits() & ~sign_bit
-  is_negative = value.bits() >= sign_bit
+  bits = value.bits()
+  binade = everyday.find_binade(bits) else return write_any(bits, edit out)
+  write_everyday(bits, binade, edit out)
+}
+
+// These two are `simd` so that each is compiled by itself for the newest instructions. That keeps
+// the first free of the registers and stack that the second needs.
+simd fn write_everyday(bits: u64, binade: Binade, edit out: [u8]) -> TextSize {
+  require out.size >= layout.room
+
+  layout.write_plain(everyday.shortest(bits, binade), Int(bits >> 63), edit out)
+}
+
+simd fn write_any(bits: u64, edit out: [u8]) -> TextSize {
+  require out.size >= layout.room
+
+  magnitude = bits & ~sign_bit
+  is_negative = bits >= sign_bit
   if magnitude > infinity_bits { return write_word("nan", edit out) }
   if magnitude == infinity_bits {
     return write_word(if is_negative { "-inf" } else { "inf" }, edit out)
@@ -97,7 +114,7 @@ simd fn write_with_room(value: F64, edit out: [u8]) -> Size {
     return write_word(if is_negative { "-0" } else { "0" }, edit out)
   }
 
-  layout.write(digits.shortest(binary.unpack(magnitude)), is_negative, edit out)
+  layout.write(digits.shortest(binary.unpack(magnitude)), Int(is_negative), edit out)
 }
 
 inline fn write_word(word: Str, edit out: [u8]) -> Size {

@@ -9,6 +9,8 @@ pub const nan_bits: u64 = 0xfff << (fraction_bits - 1)
 pub const min_exponent = -1074
 pub const max_exponent = 971
 
+// This is 1 for a negative number.
+pub type Sign = Int where 0 <= it <= 1
 pub type Exponent = Int where min_exponent <= it <= max_exponent
 pub type Significand = u64 where it < 1 << 53
 
@@ -17,6 +19,9 @@ pub type Magnitude = u64 where it < infinity_bits
 
 // The number significand * 2^exponent.
 pub data Binary { significand: Significand, exponent: Exponent }
+
+// Returns the exponent as it's stored.
+pub inline fn field(bits: u64) -> Int { Int((bits >> fraction_bits) & 0x7ff) }
 
 pub inline fn unpack(magnitude: Magnitude) -> Binary {
   biased = Int(magnitude >> fraction_bits)

@@ -8,13 +8,14 @@
 import ./binary { Binary, Exponent, hidden_bit }
 import ./powers { Scaled, floor_log2_pow10 }
 
-// The number (leading + last / 10) * 10^exponent. `leading` has 15 or 16 digits, and the number may
-// end in zeros.
-pub data Digits { leading: u64, last: Digit, exponent: Int }
-
-type Digit = u8 where it <= 9
-
 const smallest_of_sixteen: u64 = 1_000_000_000_000_000
+
+pub type Leading = u64 where it < 10 * smallest_of_sixteen
+
+// The number leading * 10^exponent, where `leading` has 15 or 16 digits and may end in zeros. With
+// `has_last`, one more digit follows, which isn't 0. Without it, `last` has to be 0 if its place is
+// before the point, and is otherwise ignored.
+pub data Digits { leading: Leading, last: u8, has_last: Bool, exponent: Int }
 
 pub inline fn Digits.is_short(self) -> Bool { @leading < smallest_of_sixteen }
 
@@ -56,7 +57,12 @@ inline fn estimate(value: Binary) -> Digits? {
   holds_above = upper_end < fraction
   holds_whole = holds_above | (fraction < reach)
   tenths = fraction.mul_high(10) + (past_tenth >> 63)
-  Digits { leading: whole + u64(holds_above), last: u8(tenths * u64(not holds_whole)), exponent }
+  Digits {
+    leading: whole + u64(holds_above),
+    last: u8(tenths * u64(not holds_whole)),
+    has_last: not holds_whole,
+    exponent,
+  }
 }
 
 // Compares two fractions around a circle, so 0.999… is close to 0.
@@ -100,12 +106,12 @@ inline fn pad(number: u64, exponent: Int) -> Digits {
     tens -= 1
   }
 
-  Digits { leading: padded / 10, last: u8(padded % 10), exponent: tens }
+  Digits { leading: padded / 10, last: u8(padded % 10), has_last: padded % 10 != 0, exponent: tens }
 }
 
 // Returns log10 of the interval's width, rounded down. That width is 2^exponent, or 3/4 of that if
 // it's lopsided. The constants are log10(2) and log10(4/3) in fixed point.
-inline fn interval_log10(exponent: Exponent, is_lopsided: Bool) -> Int {
+pub inline fn interval_log10(exponent: Exponent, is_lopsided: Bool) -> Int {
   (exponent * 1_262_611 - if is_lopsided { 524_031 } else { 0 }) >> 22
 }
 

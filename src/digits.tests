@@ -2,17 +2,22 @@ import random
 import ../tests/exact { fraction, nat }
 import ../tests/model { Found }
 import ./binary { hidden_bit, infinity_bits, max_exponent, min_exponent }
+import ./everyday
 
-fn Digits.trimmed(self) -> Found {
-  model.without_zeros(@leading * 10 + u64(@last), @exponent - 1)
+fn trimmed(number: Digits) -> Found {
+  last = if number.has_last { number.last } else { 0 }
+  model.without_zeros(number.leading * 10 + u64(last), number.exponent - 1)
 }
 
-fn found(bits: u64) -> Found { shortest(binary.unpack(bits)).trimmed() }
+fn found(bits: u64) -> Found { trimmed(shortest(binary.unpack(bits))) }
 
-// The estimate decides most values, so this tries the exact method on them too.
+// The estimate decides most values, so this tries the other two methods on them too.
 fn check(bits: u64) {
   expect (bits, found(bits)) == (bits, model.search(bits))
-  expect find_exactly(binary.unpack(bits)).trimmed() == found(bits)
+  expect trimmed(find_exactly(binary.unpack(bits))) == found(bits)
+  if everyday.find_binade(bits) is some(binade) {
+    expect (bits, trimmed(everyday.shortest(bits, binade))) == (bits, found(bits))
+  }
 }
 
 test "the code and the search both give known answers" {
@@ -120,5 +125,27 @@ test "the values around every power of ten agree with the search" {
   for tens in -322..=308 {
     middle = F64.from_decimal(1, tens).bits()
     for bits in middle - 2..=middle + 2 { check(bits) }
+  }
+}
+
+test "random values of everyday size agree with the search" (seed: u64) {
+  var rng = random.new(seed)
+  for _ in 0..10 { check(1009 * hidden_bit + rng.next() % (67 * hidden_bit)) }
+}
+
+// Scaled, these are multiples of a quarter. So half of them are ties between two tenths.
+test "the ties at each everyday size, and their neighbors, agree with the search" {
+  set_time_limit(120s)
+  for field in u64(1010)..1075 {
+    twos = Int(field) - 1075
+    step = u64(1) << max(interval_log10(twos, false) + 1 - twos - 2, 0)
+    for quarters in u64(0)..4 {
+      for tie in [
+        field * hidden_bit + quarters * step,
+        (field + 1) * hidden_bit - quarters * step,
+      ] {
+        for bits in tie - 1..=tie + 1 { check(bits) }
+      }
+    }
   }
 }
