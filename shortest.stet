@@ -5,6 +5,7 @@ pub module
 import ./src/binary { infinity_bits, sign_bit }
 import ./src/digits
 import ./src/everyday { Binade }
+import ./src/glance
 import ./src/layout { TextSize }
 import ./src/nearest
 import ./src/syntax
@@ -54,6 +55,11 @@ pub fn to_text(value: F64) -> Text {
 pub fn parse(text: [u8]) -> F64 fails NotANumber {
   claim terminates
 
+  glance.read_plain(text) else parse_any(text)
+}
+
+// This is `simd` so that it isn't inlined into the caller's loop.
+simd fn parse_any(text: [u8]) -> F64 fails NotANumber {
   (is_negative, start) = syntax.scan_sign(text, 0)
   sign = u64(is_negative) << 63
   numeral = syntax.scan_numeral(text, start) catch problem {

@@ -1,0 +1,188 @@
+// Reads a plain decimal of up to 24 bytes, such as -12.5, with no loop over its bytes.
+//
+// The text goes into a vector. Its size, its sign and the lane of its first point choose a plan,
+// which picks out all the other bytes and lines them up. They're then tested and added up together.
+//
+// This never refuses a text. It returns none for all that it can't be sure of, and the caller then
+// reads those the long way.
+
+import ./binary { Sign, fraction_bits }
+import ./powers
+import ./rows { Row }
+
+const max_short = 8
+const max_medium = 15
+const max_long = 24
+
+// A caller that has just searched 16 bytes for the end of a line has taken the first branch
+// already, so it's well predicted even if short and long texts are shuffled.
+pub inline fn read_plain(text: [u8]) -> F64? {
+  if text.size > max_medium {
+    return if text.size <= max_long { read_long(text) } else { none }
+  }
+
+  if 1 <= text.size <= max_short { return read_short(text) }
+  if text.size > max_short { read_medium(text) } else { none }
+}
+
+// In these two, the digits and the power of ten are both doubles, so one division rounds correctly.
+// The divisor has the number's sign.
+data ShortPlan { picks: [u8; 8], divisor: F64 }
+data MediumPlan { picks: Row, divisor: F64 }
+
+// `picks` is for all but the last eight digits. `power` is the leading 64 bits of the power of ten,
+// and `base` has the sign and the exponent that go with it, in their places in a double.
+data LongPlan { picks: Row, power: u64, base: u64 }
+
+// Plans are listed by the point's lane, then the size, and then the sign. The last lane is for a
+// text with no point.
+const short_plans: [[[ShortPlan; 2]; max_short]; 17] = plans(1, short_plan)
+
+const medium_plans: [[[MediumPlan; 2]; max_medium - max_short]; 17] =
+  plans(max_short + 1, medium_plan)
+
+const long_plans: [[[LongPlan; 2]; max_long - max_medium]; 9] = plans(max_medium + 1, long_plan)
+
+// This is read in place of a text that's too short to have a word, which saves a branch.
+const no_text = [u8(0); 4]
+
+simd fn read_short(text: [u8]) -> F64? {
+  require 1 <= text.size <= max_short
+
+  source = if text.size >= 4 { text } else { no_text[..] }
+  words = [source.load_le32(0), source.load_le32(source.size - 4), 0, 0]
+  var row = [u8(0); 16]
+  for k in 0..4 { row.store_le32(4 * k, words[k]) }
+  row[8] = text[0]
+  row[9] = text[text.size >> 1]
+  row[10] = text[text.size - 1]
+
+  plan = short_plans[rows.points(row).trailing_zeros()][text.size - 1][sign_of(text)]
+  digits = rows.pick(row, rows.twice(plan.picks.load_le64(0)))
+  if not rows.are_digits(digits, digits) { return none }
+  F64(rows.eights(digits, digits).load_le32(0)) / plan.divisor
+}
+
+fn short_plan(lane: Int, size: Int, sign: Sign) -> ShortPlan {
+  words = List.filled_by(8, k => if size < 4 {
+    none
+  } else {
+    some(if k < 4 { k } else { size - 8 + k })
+  })
+
+  shape = Shape.new(words + [some(0), some(size >> 1), some(size - 1)], lane, size, sign)
+  ShortPlan { picks: shape.picks(size).load_le64(8).le_bytes(), divisor: shape.divisor() }
+}
+
+simd fn read_medium(text: [u8]) -> F64? {
+  require max_short < text.size <= max_medium
+
+  row = rows.join(text.load_le64(0), text.load_le64(text.size - 8))
+  plan = medium_plans[rows.points(row).trailing_zeros()][text.size - max_short - 1][sign_of(text)]
+  digits = rows.pick(row, plan.picks)
+  if not rows.are_digits(digits, digits) { return none }
+  F64(Int(sixteen(rows.eights(digits, digits)))) / plan.divisor
+}
+
+fn medium_plan(lane: Int, size: Int, sign: Sign) -> MediumPlan {
+  shape = Shape.new(
+    List.filled_by(16, k => some(if k < 8 { k } else { size - 16 + k })),
+    lane,
+    size,
+    sign,
+  )
+  MediumPlan { picks: shape.picks(size), divisor: shape.divisor() }
+}
+
+// Any point has to be in the first eight bytes, so the last eight need no picking.
+simd fn read_long(text: [u8]) -> F64? {
+  require max_medium < text.size <= max_long
+
+  var row = [u8(0); 16]
+  for k in 0..16 { row[k] = text[k] }
+  lane = u8.wrap(rows.points(row)).trailing_zeros()
+  plan = long_plans[lane][text.size - max_medium - 1][sign_of(text)]
+  front = rows.pick(row, plan.picks)
+  back = rows.values(rows.twice(text.load_le64(text.size - 8)))
+  if not rows.are_digits(front, back) { return none }
+
+  // More than 19 digits may not fit in a word.
+  groups = rows.eights(front, back)
+  if u32.wrap(groups.load_le64(0)) >= 1000 { return none }
+  round(sixteen(groups) * 100_000_000 + groups.load_le32(8), plan)
+}
+
+// This is nearest.stet's estimate, with half of the power, for a number that's well within range.
+inline fn round(digits: u64, plan: LongPlan) -> F64? {
+  if digits == 0 { return none }
+  zeros = digits.leading_zeros()
+  product = (digits <<% zeros).mul_high(plan.power)
+  top = product >> 63
+
+  // That leaves ten bits to round off, which are too low by less than 2. So they decide it unless
+  // they're a half or just below, which adding this turns into 1 or 0.
+  rounded = (product >> Int(top)) + (1 << 9) + 1
+  if (rounded & ((1 << 10) - 2)) == 0 { return none }
+  F64.from_bits(plan.base +% ((top -% u64(zeros)) <<% fraction_bits) +% (rounded >> 10))
+}
+
+fn long_plan(lane: Int, size: Int, sign: Sign) -> LongPlan {
+  shape = Shape.new(List.filled_by(16, k => some(k)), if lane < 8 { lane } else { 16 }, size, sign)
+  tens = -shape.places()
+  exponent = powers.floor_log2_pow10(tens) + 11
+  LongPlan {
+    picks: shape.picks(size - 8),
+    power: powers.scaled(tens).high,
+    base: (u64(sign) << 63) + binary.pack(0, exponent),
+  }
+}
+
+inline fn sign_of(text: [u8]) -> Sign { Int(text[0] == '-') }
+
+inline fn sixteen(groups: Row) -> u64 {
+  pair = groups.load_le64(0)
+  u64(u32.wrap(pair)) * 100_000_000 + (pair >> 32)
+}
+
+fn plans<Plan: Plain, lanes, sizes>(
+  first_size: Int,
+  make: fn(Int, Int, Sign) -> Plan,
+) -> [[[Plan; 2]; sizes]; lanes] {
+  var made = [[[make(0, first_size, 0); 2]; sizes]; lanes]
+  for lane in 0..lanes {
+    for i in 0..sizes {
+      for sign in 0..=1 { made[lane][i][sign] = make(lane, first_size + i, sign) }
+    }
+  }
+
+  made
+}
+
+// What a plan knows of a text. `offsets` says which of its bytes each lane holds.
+data Shape { offsets: List<Int?>, point: Int?, size: Int, sign: Sign }
+
+fn Shape.new(take offsets: List<Int?>, point_lane: Int, size: Int, sign: Sign) -> Shape {
+  point = if point_lane < offsets.size { offsets[point_lane] } else { none }
+  Shape { offsets, point, size, sign }
+}
+
+// Lines up the digits before `end` at the end of a row. If there's no room for a digit, as in "-.",
+// it picks the first byte, which then fails the test.
+fn Shape.picks(self, end: Int) -> Row {
+  var wanted = List.filled_by(end - @sign, i => @sign + i).filter(at => @point != at)
+  if wanted.is_empty() { wanted.push(0) }
+  var row = [u8(0); 16]
+  for i, at in wanted {
+    lane = @offsets.find(some(at)) else panic("every byte is in a lane")
+    row[16 - wanted.size + i] = rows.pick_mark + u8(lane)
+  }
+
+  row
+}
+
+// Counts the digits after the point.
+fn Shape.places(self) -> Int {
+  if @point is some(at) { @size - 1 - at } else { 0 }
+}
+
+fn Shape.divisor(self) -> F64 { F64((1 - 2 * @sign) * 10.pow(@places())) }
