@@ -60,6 +60,7 @@ pub fn parse(text: [u8]) -> F64 fails NotANumber {
 
 // This is `simd` so that it isn't inlined into the caller's loop.
 simd fn parse_any(text: [u8]) -> F64 fails NotANumber {
+  if glance.read_scientific(text) is some(value) { return value }
   (is_negative, start) = syntax.scan_sign(text, 0)
   sign = u64(is_negative) << 63
   numeral = syntax.scan_numeral(text, start) catch problem {

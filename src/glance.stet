@@ -1,4 +1,4 @@
-// Reads a plain decimal of up to 24 bytes, such as -12.5, with no loop over its bytes.
+// Reads the usual kinds of decimal, such as -12.5, with no loop over their digits.
 //
 // The text goes into a vector. Its size, its sign and the lane of its first point choose a plan,
 // which picks out all the other bytes and lines them up. They're then tested and added up together.
@@ -7,15 +7,17 @@
 // reads those the long way.
 
 import ./binary { Sign, fraction_bits }
+import ./nearest
 import ./powers
 import ./rows { Row }
+import ./syntax
 
 const max_short = 8
 const max_medium = 15
 const max_long = 24
 
-// A caller that has just searched 16 bytes for the end of a line has taken the first branch
-// already, so it's well predicted even if short and long texts are shuffled.
+// Reads a number that has no exponent. A caller that searches for the end of a line 16 bytes at a
+// time has just made the first choice here, so it's predicted even if the sizes are shuffled.
 pub inline fn read_plain(text: [u8]) -> F64? {
   if text.size > max_medium {
     return if text.size <= max_long { read_long(text) } else { none }
@@ -23,6 +25,35 @@ pub inline fn read_plain(text: [u8]) -> F64? {
 
   if 1 <= text.size <= max_short { return read_short(text) }
   if text.size > max_short { read_medium(text) } else { none }
+}
+
+// Reads a number in the form that the printer gives one with an exponent: a digit, any others after
+// a point, and then a suffix of three to five bytes, as in -4.5e-5.
+pub inline fn read_scientific(text: [u8]) -> F64? {
+  if text.size < 4 { return none }
+  end = text.size - suffix_size(text)
+  sign = sign_of(text)
+  if end <= sign or (end > sign + 1 and text[sign + 1] != '.') { return none }
+  tens = syntax.scan_exponent(text, end) catch _ { return none }
+  bits = try nearest.estimate(try scan_digits(text[..end]), tens - max(end - sign - 2, 0))
+  F64.from_bits((u64(sign) << 63) | bits)
+}
+
+// This is only right if there is a suffix.
+inline fn suffix_size(text: [u8]) -> Int {
+  require text.size >= 4
+
+  if text[text.size - 3] == 'e' { return 3 }
+  if text[text.size - 4] == 'e' { 4 } else { 5 }
+}
+
+// Returns a plain decimal's digits as a whole number, without its sign or its point.
+inline fn scan_digits(text: [u8]) -> u64? {
+  require text.size >= 1
+
+  if text.size <= max_short { return u64((try scan_short(text)).0) }
+  if text.size <= max_medium { return (try scan_medium(text)).0 }
+  if text.size <= max_long { (try scan_long(text)).0 } else { none }
 }
 
 // In these two, the digits and the power of ten are both doubles, so one division rounds correctly.
@@ -49,6 +80,14 @@ const no_text = [u8(0); 4]
 simd fn read_short(text: [u8]) -> F64? {
   require 1 <= text.size <= max_short
 
+  (digits, divisor) = try scan_short(text)
+  F64(digits) / divisor
+}
+
+// Returns the digits as a whole number, and what to divide that by.
+inline fn scan_short(text: [u8]) -> (u32, F64)? {
+  require 1 <= text.size <= max_short
+
   source = if text.size >= 4 { text } else { no_text[..] }
   words = [source.load_le32(0), source.load_le32(source.size - 4), 0, 0]
   var row = [u8(0); 16]
@@ -60,7 +99,7 @@ simd fn read_short(text: [u8]) -> F64? {
   plan = short_plans[rows.points(row).trailing_zeros()][text.size - 1][sign_of(text)]
   digits = rows.pick(row, rows.twice(plan.picks.load_le64(0)))
   if not rows.are_digits(digits, digits) { return none }
-  F64(rows.eights(digits, digits).load_le32(0)) / plan.divisor
+  (rows.eights(digits, digits).load_le32(0), plan.divisor)
 }
 
 fn short_plan(lane: Int, size: Int, sign: Sign) -> ShortPlan {
@@ -77,11 +116,18 @@ fn short_plan(lane: Int, size: Int, sign: Sign) -> ShortPlan {
 simd fn read_medium(text: [u8]) -> F64? {
   require max_short < text.size <= max_medium
 
+  (digits, divisor) = try scan_medium(text)
+  F64(Int(digits)) / divisor
+}
+
+inline fn scan_medium(text: [u8]) -> (u64, F64)? {
+  require max_short < text.size <= max_medium
+
   row = rows.join(text.load_le64(0), text.load_le64(text.size - 8))
   plan = medium_plans[rows.points(row).trailing_zeros()][text.size - max_short - 1][sign_of(text)]
   digits = rows.pick(row, plan.picks)
   if not rows.are_digits(digits, digits) { return none }
-  F64(Int(sixteen(rows.eights(digits, digits)))) / plan.divisor
+  (sixteen(rows.eights(digits, digits)), plan.divisor)
 }
 
 fn medium_plan(lane: Int, size: Int, sign: Sign) -> MediumPlan {
@@ -94,8 +140,15 @@ fn medium_plan(lane: Int, size: Int, sign: Sign) -> MediumPlan {
   MediumPlan { picks: shape.picks(size), divisor: shape.divisor() }
 }
 
-// Any point has to be in the first eight bytes, so the last eight need no picking.
 simd fn read_long(text: [u8]) -> F64? {
+  require max_medium < text.size <= max_long
+
+  (digits, plan) = try scan_long(text)
+  round(digits, plan)
+}
+
+// Any point has to be in the first eight bytes, so the last eight need no picking.
+inline fn scan_long(text: [u8]) -> (u64, read LongPlan)? {
   require max_medium < text.size <= max_long
 
   var row = [u8(0); 16]
@@ -109,7 +162,7 @@ simd fn read_long(text: [u8]) -> F64? {
   // More than 19 digits may not fit in a word.
   groups = rows.eights(front, back)
   if u32.wrap(groups.load_le64(0)) >= 1000 { return none }
-  round(sixteen(groups) * 100_000_000 + groups.load_le32(8), plan)
+  (sixteen(groups) * 100_000_000 + groups.load_le32(8), plan)
 }
 
 // This is nearest.stet's estimate, with half of the power, for a number that's well within range.

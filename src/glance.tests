@@ -13,7 +13,7 @@ fn plain_bits(text: [u8]) -> u64? {
 
 // Returns whether there was an answer to check.
 fn check(text: [u8]) -> Bool {
-  value = read_plain(text) else return false
+  value = read_plain(text) else read_scientific(text) else return false
   expect (text, some(value.bits())) == (text, plain_bits(text))
   true
 }
@@ -93,4 +93,25 @@ test "long numbers around a tie read as they do the long way" (seed: u64) {
       _ = check("{text[..text.size - places]}.{text[text.size - places..]}")
     }
   }
+}
+
+test "every shape of text before every kind of suffix reads as it does the long way" {
+  set_time_limit(120s)
+  suffixes = [
+    "e5", "e-5", "e16", "e+22", "e-17", "E-308", "e308", "e-323", "e-999", "e999", "e0005",
+  ]
+  broken = ["e", "e-", "ee5", "e--5", "e5e5", "e1.5", "e5x", "x-5", "e 5"]
+  for size in 0..=max_long + 1 {
+    for shape in shapes("4512345678912345678912345", size) {
+      for suffix in suffixes[..] + broken { _ = check(concat([shape, suffix])) }
+    }
+  }
+}
+
+test "the printer's exponents are read here" {
+  for text in ["4.5e-5", "-9e-5", "1e16", "6.123233995736766e-17", "1.2345678912e100"] {
+    expect check(text)
+  }
+
+  expect check("-2.2250738585072014e-308")
 }

@@ -51,7 +51,7 @@ fn round_long(numeral: Numeral) -> u64 {
 }
 
 // Returns the bits of the double nearest to digits * 10^tens, or none if it can't be sure of them.
-inline fn estimate(digits: u64, tens: Int) -> u64? {
+pub inline fn estimate(digits: u64, tens: Int) -> u64? {
   if digits == 0 { return 0 }
   power = try Power.of(tens)
   zeros = digits.leading_zeros()

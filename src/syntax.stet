@@ -85,7 +85,7 @@ inline fn scan_eights(text: [u8], start: Size, edit number: u64) -> Size {
   at
 }
 
-inline fn scan_exponent(text: [u8], start: Size) -> Int fails NotANumber {
+pub inline fn scan_exponent(text: [u8], start: Size) -> Int fails NotANumber {
   if text[start] is not 'e' | 'E' { fail NotANumber { offset: start } }
   (is_negative, first) = scan_sign(text, start + 1)
   if first == text.size { fail NotANumber { offset: first } }
