@@ -27,13 +27,9 @@ pub type NotANumber = syntax.NotANumber
 pub fn write(value: F64, edit buffer: [u8]) -> Size fails BufferTooSmall {
   claim never allocates
   claim terminates
-  tested claim if succeeds {
-    buffer[result..] == (old buffer)[result..]
-  } else {
-    buffer == old buffer
-  }
+  claim if succeeds { buffer[result..] == (old buffer)[result..] } else { buffer == old buffer }
 
-  tested claim if buffer.size >= max_size { succeeds }
+  claim if buffer.size >= max_size { succeeds }
   tested claim if succeeds and not value.is_nan() { reads_as(buffer[..result], value) }
 
   if buffer.size >= max_size { return write_with_room(value, edit buffer) }
@@ -103,12 +99,14 @@ inline fn write_with_room(value: F64, edit out: [u8]) -> Size {
 // the first free of the registers and stack that the second needs.
 simd fn write_everyday(bits: u64, binade: Binade, edit out: [u8]) -> TextSize {
   require out.size >= layout.room
+  claim out[result..] == (old out)[result..]
 
   layout.write_plain(everyday.shortest(bits, binade), Int(bits >> 63), edit out)
 }
 
 simd fn write_any(bits: u64, edit out: [u8]) -> TextSize {
   require out.size >= layout.room
+  claim out[result..] == (old out)[result..]
 
   magnitude = bits & ~sign_bit
   is_negative = bits >= sign_bit

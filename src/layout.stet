@@ -110,6 +110,7 @@ fn suffix(place: Int) -> Suffix {
 // values.
 pub inline fn write(number: Digits, sign: Sign, edit out: [u8]) -> TextSize {
   require out.size >= room
+  claim out[result..] == (old out)[result..]
 
   place = number.place()
   is_plain = min_plain_place <= place <= max_plain_place
@@ -122,6 +123,7 @@ pub inline fn write(number: Digits, sign: Sign, edit out: [u8]) -> TextSize {
 // Does the same for a number that takes no exponent, as in 1.3, 1200 or 0.0025.
 pub inline fn write_plain(number: Digits, sign: Sign, edit out: [u8]) -> TextSize {
   require out.size >= room, min_plain_exponent <= number.exponent <= max_plain_exponent
+  claim out[result..] == (old out)[result..]
 
   form = templates[template_index(number.exponent, sign, number.is_short())]
   var row = spread(number.leading)

@@ -37,7 +37,10 @@ fn is_written_right(value: F64, edit rng: random.Rng) -> Bool {
 
 // Lays out the standard library's digits as README.md says.
 fn plain_text(value: F64) -> Text {
-  if value.bits() >= 1 << 63 { return "-" + plain_text(-value) }
+  if value.bits() >= 1 << 63 { "-" + unsigned_text(-value) } else { unsigned_text(value) }
+}
+
+fn unsigned_text(value: F64) -> Text {
   if value == 0.0 { return "0" }
 
   (number, exponent) = value.decimal_digits() else panic("the samples are finite")
