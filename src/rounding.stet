@@ -1,0 +1,49 @@
+// What it means for a decimal to round to a double, as IEEE 754 defines it. This module is only for
+// claims. Its numbers have no limit, and it uses none of the package's code.
+
+part proofs/rounding
+
+// Returns -1, 0 or 1, as digits * 10^tens is less than, equal to or greater than count * 2^twos. A
+// power is 1 if its exponent is negative, so such a factor only counts on the other side.
+pub spec fn compare(digits: Int, tens: Int, count: Int, twos: Int) -> Int {
+  opaque
+
+  claim -1 <= result <= 1
+
+  left = digits * (pow10(tens) * pow2(-twos))
+  right = count * (pow2(twos) * pow10(-tens))
+  if left < right { -1 } else if left == right { 0 } else { 1 }
+}
+
+// The value of a double's bits, without a sign, as a multiple of 2^-1074. The bits of infinity give
+// 2^1024, as rounding treats them.
+pub spec fn units(bits: Int) -> Int {
+  opaque
+
+  field = bits / (1 << 52)
+  fraction = bits % (1 << 52)
+  if field <= 0 { fraction } else { (fraction + (1 << 52)) * pow2(field - 1) }
+}
+
+// Compares a decimal with the number that's halfway from this double to the next.
+pub spec fn compare_halfway(digits: Int, tens: Int, bits: Int) -> Int {
+  compare(digits, tens, units(bits) + units(bits + 1), -1075)
+}
+
+// Whether this double is the nearest to digits * 10^tens, and is the even one if there's a tie. It
+// may be zero or infinity.
+pub spec fn rounds_to(digits: Int, tens: Int, bits: Int) -> Bool {
+  opaque
+
+  margin = bits % 2
+  0 <= bits <= 0x7ff << 52
+    and (bits == 0 or compare_halfway(digits, tens, bits - 1) >= margin)
+    and (bits == 0x7ff << 52 or compare_halfway(digits, tens, bits) <= -margin)
+}
+
+// A check of these definitions on known values: 1.3, a tie, the smallest double and the largest.
+claim rounds_to(13, -1, 0x3ff4_cccc_cccc_cccd), not rounds_to(13, -1, 0x3ff4_cccc_cccc_cccc)
+claim rounds_to(9_007_199_254_740_993, 0, 0x4340_0000_0000_0000)
+claim rounds_to(24_703_282_292_062_327, -340, 0), rounds_to(24_703_282_292_062_328, -340, 1)
+claim rounds_to(17_976_931_348_623_158, 292, 0x7fef_ffff_ffff_ffff)
+claim rounds_to(17_976_931_348_623_159, 292, 0x7ff0_0000_0000_0000)
