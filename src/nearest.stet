@@ -3,9 +3,12 @@
 // One multiplication by a scaled power nearly always decides it, as in the Eisel-Lemire method. Big
 // numbers are only used when that lands too near halfway between two doubles.
 
+part proofs/nearest
+
 import big { Nat }
 import ./binary { fraction_bits, infinity_bits, max_exponent, min_exponent }
 import ./powers { Power, floor_log2_pow10 }
+import ./rounding { compare, rounds_to }
 import ./syntax { Numeral }
 
 // A number whose first digit is outside these places rounds to zero or to infinity.
@@ -52,6 +55,10 @@ fn round_long(numeral: Numeral) -> u64 {
 
 // Returns the bits of the double nearest to digits * 10^tens, or none if it can't be sure of them.
 pub inline fn estimate(digits: u64, tens: Int) -> u64? {
+  claim never panics
+  claim if result is some(bits) { rounds_to(digits, tens, bits) }
+
+  proof if digits == 0 { rounding.underflows(0, tens, 0) }
   if digits == 0 { return 0 }
   power = try Power.of(tens)
   zeros = digits.leading_zeros()
@@ -60,6 +67,12 @@ pub inline fn estimate(digits: u64, tens: Int) -> u64? {
   // The number is about product.high * 2^twos, and product.high has 63 or 64 bits.
   twos = floor_log2_pow10(power) + 1 - zeros
   exponent = max(twos + 10 + Int(product.high >> 63), min_exponent)
+  proof product_is_near(digits, power, zeros, product)
+  proof if exponent > min_exponent {
+    has_hidden_bit(digits, tens, product.value(), twos, exponent)
+  }
+
+  proof if exponent > max_exponent { rounding.rounds_to_infinity(digits, tens, exponent) }
   if exponent > max_exponent { return infinity_bits }
   extra_bits = exponent - twos
   if extra_bits > 63 { return none }
@@ -70,7 +83,21 @@ pub inline fn estimate(digits: u64, tens: Int) -> u64? {
   extra = product.high & (2 * half - 1)
   if product.middle == 0 and extra == half { return none }
   if product.middle == u64.max_value() and extra == half - 1 { return none }
-  binary.pack((product.high >> extra_bits) + u64(extra >= half), exponent)
+  significand = (product.high >> extra_bits) + u64(extra >= half)
+  proof {
+    is_clear_of_ties(product, extra_bits, significand)
+    rounds_from_bounds(
+      digits,
+      tens,
+      product.value(),
+      product.value() + (1 << 64),
+      twos - 128,
+      significand,
+      exponent,
+    )
+  }
+
+  binary.pack(significand, exponent)
 }
 
 fn round_exactly(numeral: Numeral) -> u64 {

@@ -1,6 +1,7 @@
 // The table of scaled powers of ten that the printer and the reader share.
 
 import big { Nat }
+import ./rounding { compare }
 
 // The reader needs the lowest, for 19 digits near the smallest double. The printer needs the
 // highest, to scale the smallest double up to a whole number.
@@ -14,8 +15,12 @@ pub type Power = Int where min_power <= it <= max_power
 //     s <= 10^power * 2^(127 - floor_log2_pow10(power)) < s + 1
 pub data Scaled { high: u64, low: u64 }
 
+pub spec fn Scaled.value(self) -> Int { Int(@high) * (1 << 64) + @low }
+
 // A 192-bit number.
 pub data Product { high: u64, middle: u64, low: u64 }
+
+pub spec fn Product.value(self) -> Int { Int(@high) * (1 << 128) + Int(@middle) * (1 << 64) + @low }
 
 // Big numbers are used only here, while the program is built.
 const scaled_powers: List<Scaled> =
@@ -23,10 +28,21 @@ const scaled_powers: List<Scaled> =
 
 pub inline fn scaled(power: Power) -> Scaled { scaled_powers[power - min_power] }
 
-// Multiplies by log2(10) in fixed point. The tests try every power.
+// The prover checks this of every entry in the table that was built.
+pub proof fn entry_is_right(power: Power) {
+  spec twos = floor_log2_pow10(power) - 127
+
+  claim scaled(power).high >= 1 << 63, scaled(power).low < u64.max_value()
+  claim compare(1, power, scaled(power).value(), twos) >= 0
+  claim compare(1, power, scaled(power).value() + 1, twos) < 0
+}
+
+// Multiplies by log2(10) in fixed point.
 pub inline fn floor_log2_pow10(power: Power) -> Int { (power * 1_741_647) >> 19 }
 
 pub inline fn Scaled.times(self, n: u64) -> Product {
+  claim result.value() == @value() * n
+
   carried = @low.mul_high(n)
   middle = @high *% n +% carried
 
