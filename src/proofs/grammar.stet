@@ -1,0 +1,91 @@
+// Lemmas about runs of digits.
+
+part of grammar
+
+pub spec fn are_digits(text: [u8], from: Int, to: Int) -> Bool {
+  0 <= from <= to <= text.size and every at in from..to { is_digit(text[at]) }
+}
+
+pub proof fn skips_digits(text: [u8], from: Int, to: Int) {
+  require are_digits(text, from, to)
+  decreases to - from
+  claim after_digits(text, from) == after_digits(text, to)
+
+  if from < to { skips_digits(text, from + 1, to) }
+}
+
+pub proof fn skips_only_digits(text: [u8], from: Int) {
+  require 0 <= from <= text.size
+  decreases text.size - from
+  claim are_digits(text, from, after_digits(text, from))
+
+  if is_digit(byte_at(text, from)) { skips_only_digits(text, from + 1) }
+}
+
+pub proof fn one_more_byte(text: [u8], at: Int) {
+  require 0 <= at < text.size
+  claim number_in(text[..at + 1])
+    == if is_digit(text[at]) {
+      number_in(text[..at]) * 10 + (text[at] - 48)
+    } else {
+      number_in(text[..at])
+    }
+}
+
+// Digits that follow a number move it up.
+pub proof fn splits_at(text: [u8], at: Int) {
+  require are_digits(text, at, text.size)
+  decreases text.size
+  claim number_in(text) == number_in(text[..at]) * pow10(text.size - at) + number_in(text[at..])
+  claim number_in(text[at..]) < pow10(text.size - at)
+
+  if at < text.size {
+    shorter = text[..text.size - 1]
+    splits_at(shorter, at)
+    prove shorter[..at] == text[..at], shorter[at..] == text[at..][..text.size - at - 1]
+    prove pow10(text.size - at) == 10 * pow10(shorter.size - at)
+  }
+}
+
+// The number whose eight digits these are.
+pub spec fn eight_digits(digit: fn(Int) -> Int) -> Int {
+  (digit(0) * 1000 + digit(1) * 100 + digit(2) * 10 + digit(3)) * 10_000
+    + (digit(4) * 1000 + digit(5) * 100 + digit(6) * 10 + digit(7))
+}
+
+pub proof fn eight_more_digits(text: [u8], at: Int) {
+  require are_digits(text, at, at + 8)
+  claim number_in(text[..at + 8])
+    == number_in(text[..at]) * 100_000_000 + eight_digits(k => byte_at(text, at + k) - 48)
+
+  one_more_byte(text, at)
+  one_more_byte(text, at + 1)
+  one_more_byte(text, at + 2)
+  one_more_byte(text, at + 3)
+  one_more_byte(text, at + 4)
+  one_more_byte(text, at + 5)
+  one_more_byte(text, at + 6)
+  one_more_byte(text, at + 7)
+}
+
+// The digits on both sides of the point make one number.
+pub proof fn joins_the_digits(text: [u8], whole: [u8], fraction: [u8]) {
+  require whole == text[after_sign(text, 0)..point(text)]
+  require fraction == text[digits_end(text) - places(text)..digits_end(text)]
+  claim are_digits(whole + fraction, 0, whole.size + fraction.size)
+  claim number_in(whole + fraction) == digits(text)
+
+  start = after_sign(text, 0)
+  middle = point(text)
+  end = digits_end(text)
+  skips_only_digits(text, start)
+  splits_at(text[..middle], start)
+  prove number_in(text[..start]) == 0
+  prove number_in(text[..middle]) == number_in(whole)
+  if middle < end {
+    skips_only_digits(text, middle + 1)
+    one_more_byte(text, middle)
+    splits_at(text[..end], middle + 1)
+    splits_at(whole + fraction, whole.size)
+  }
+}
