@@ -7,6 +7,7 @@ part proofs/nearest
 
 import big { Nat }
 import ./binary { fraction_bits, infinity_bits, max_exponent, min_exponent }
+import ./grammar { are_digits, number_in }
 import ./powers { Power, floor_log2_pow10 }
 import ./rounding { compare, rounds_to }
 import ./syntax { Numeral }
@@ -27,10 +28,16 @@ const exact_powers: List<F64> = List.filled_by(23, n => F64(5.pow(n)) * F64(1 <<
 
 // Returns the double's bits.
 pub inline fn round(numeral: Numeral) -> u64 {
+  proved require numeral.is_valid()
+  claim if rounding.division_is_correct() { rounds_to(numeral.value(), numeral.exponent, result) }
+
   if numeral.size() > word_digits { return round_long(numeral) }
+  proof fits_in_a_word(numeral, 0)
 
   // If the digits and the power of ten are both doubles, one division rounds correctly.
   if numeral.low_bits <= 1 << 53 and 0 <= -numeral.exponent < exact_powers.size {
+    proof power_is_exact(-numeral.exponent)
+    proof rounding.divides(numeral.low_bits, -numeral.exponent, exact_powers[-numeral.exponent])
     return (F64(Int(numeral.low_bits)) / exact_powers[-numeral.exponent]).bits()
   }
 
@@ -38,18 +45,48 @@ pub inline fn round(numeral: Numeral) -> u64 {
 }
 
 fn round_long(numeral: Numeral) -> u64 {
+  proved require numeral.is_valid()
+  claim rounds_to(numeral.value(), numeral.exponent, result)
+
   first = numeral.leading_zeros()
   dropped = numeral.size() - first - word_digits
   if dropped <= 0 {
+    proof fits_in_a_word(numeral, first)
     return estimate(numeral.low_bits, numeral.exponent) else round_exactly(numeral)
   }
 
+  spec all = numeral.digits()
   var leading = u64(0)
-  for index in first..first + word_digits { leading = leading * 10 + u64(numeral.digit(index)) }
+  for index in first..first + word_digits {
+    invariant leading == number_in(all[..index]), leading < pow10(index - first)
+
+    proof {
+      grammar.one_more_byte(all, index)
+      pow10_grows(index + 1 - first, word_digits)
+    }
+
+    leading = leading * 10 + u64(numeral.digit(index))
+  }
 
   // The number is between these two, so if they round alike, it does too.
   tens = numeral.exponent + dropped
-  if estimate(leading, tens) is some(bits) and estimate(leading + 1, tens) == bits { return bits }
+  if estimate(leading, tens) is some(bits) and estimate(leading + 1, tens) == bits {
+    proof {
+      grammar.splits_at(all, first + word_digits)
+      rounding.rounds_with_zeros(leading, tens, bits, dropped)
+      rounding.rounds_with_zeros(leading + 1, tens, bits, dropped)
+      rounding.rounds_between(
+        leading * pow10(dropped),
+        numeral.value(),
+        (leading + 1) * pow10(dropped),
+        numeral.exponent,
+        bits,
+      )
+    }
+
+    return bits
+  }
+
   round_exactly(numeral)
 }
 
@@ -101,34 +138,102 @@ pub inline fn estimate(digits: u64, tens: Int) -> u64? {
 }
 
 fn round_exactly(numeral: Numeral) -> u64 {
+  proved require numeral.is_valid()
+  claim rounds_to(numeral.value(), numeral.exponent, result)
+
   first = numeral.leading_zeros()
   place = numeral.exponent + numeral.size() - first - 1
+  spec all = numeral.digits()
+  proof {
+    grammar.size_of_number(all, first)
+    if first == all.size or place < min_place {
+      rounding.underflows(numeral.value(), numeral.exponent, all.size - first)
+    } else if place > max_place {
+      rounding.overflows(numeral.value(), numeral.exponent, all.size - first)
+    }
+  }
+
   if first == numeral.size() or place < min_place { return 0 }
   if place > max_place { return infinity_bits }
 
+  kept = keep_decisive(numeral, first)
+  digits = Nat.parse_decimal(kept) else never
+  proof {
+    grammar.same_as_std(kept)
+    grammar.size_of_number(kept, 0)
+    pow10_grows(kept.size, decisive_digits + 1)
+  }
+
+  bits = round_big(digits, place + 1 - kept.size)
+  proof decisive_digits_are_enough(all[first..], kept, place, bits)
+  bits
+}
+
+// Returns the decisive digits, followed by a 1 if any of the others isn't 0.
+fn keep_decisive(numeral: Numeral, first: Size) -> Text {
+  proved require numeral.is_valid(), first <= numeral.size()
+  claim result == decisive(numeral.digits()[first..]), are_digits(result, 0, result.size)
+
+  spec all = numeral.digits()[first..]
   var kept = "", has_more = false
   for index in first..numeral.size() {
+    invariant kept == all[..min(index - first, decisive_digits)]
+    invariant has_more == (number_in(all[kept.size..index - first]) > 0)
+
     digit = numeral.digit(index)
+    proof grammar.one_more_byte(all[kept.size..], index - first - kept.size)
     if kept.size < decisive_digits { kept.push('0' + digit) } else if digit != 0 { has_more = true }
   }
 
   if has_more { kept.push('1') }
-  digits = Nat.parse_decimal(kept) else panic("only digits were kept")
-  tens = place + 1 - kept.size
-  ten = Nat.from_u64(10)
-  round_fraction(digits.mul(ten.pow(max(tens, 0))), ten.pow(max(-tens, 0)))
+  kept
 }
 
-fn round_fraction(top: Nat, bottom: Nat) -> u64 {
+fn round_big(digits: Nat, tens: Int) -> u64 {
+  proved require 0 < digits.value() < pow10(decisive_digits + 1),
+    min_place - decisive_digits <= tens <= max_place
+  claim never panics except ["deep recursion"]
+  claim rounds_to(digits.value(), tens, result)
+
+  ten = Nat.from_u64(10)
+  top = digits.mul(ten.pow(max(tens, 0)))
+  bottom = ten.pow(max(-tens, 0))
+  proof {
+    same_powers(tens)
+    same_powers(-tens)
+  }
+
   // The fraction's first bit is at the difference of the two lengths, or just below.
   lengths = top.bit_length() - bottom.bit_length()
   is_below = top.shl(max(-lengths, 0)).compare(bottom.shl(max(lengths, 0))) < 0
   exponent = max(lengths - Int(is_below) - fraction_bits, min_exponent)
+  proof {
+    same_powers(lengths)
+    same_powers(-lengths)
+    as_fraction(digits.value(), tens, 1, lengths)
+    first_bit_is_near(digits.value(), tens, top.bit_length(), bottom.bit_length())
+    has_53_bits(digits.value(), tens, lengths - Int(is_below), exponent)
+    if exponent > max_exponent { rounding.rounds_to_infinity(digits.value(), tens, exponent) }
+  }
+
   if exponent > max_exponent { return infinity_bits }
 
   divisor = bottom.shl(max(exponent, 0))
-  division = top.shl(max(-exponent, 0)).div_rem(divisor) else panic("a power of ten isn't 0")
-  significand = division.quotient.to_u64() else panic("the quotient has at most 53 bits")
+  proof {
+    same_powers(exponent)
+    same_powers(-exponent)
+  }
+
+  division = top.shl(max(-exponent, 0)).div_rem(divisor) else never
+  proof rounds_by_remainder(
+    digits.value(),
+    tens,
+    exponent,
+    division.quotient.value(),
+    division.remainder.value(),
+  )
+  significand = division.quotient.to_u64() else never
   side = division.remainder.shl(1).compare(divisor)
+  prove big.power(2, 1) == 2
   binary.pack(significand + u64(side > 0 or (side == 0 and significand % 2 == 1)), exponent)
 }

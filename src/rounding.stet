@@ -47,3 +47,30 @@ claim rounds_to(9_007_199_254_740_993, 0, 0x4340_0000_0000_0000)
 claim rounds_to(24_703_282_292_062_327, -340, 0), rounds_to(24_703_282_292_062_328, -340, 1)
 claim rounds_to(17_976_931_348_623_158, 292, 0x7fef_ffff_ffff_ffff)
 claim rounds_to(17_976_931_348_623_159, 292, 0x7ff0_0000_0000_0000)
+
+// IEEE 754 says that a division is rounded correctly, but the prover doesn't know that. So a claim
+// that relies on one has this as its condition. It covers a whole number of up to 53 bits, divided
+// by a double that's exactly a power of ten, with either sign.
+pub spec fn division_is_correct() -> Bool {
+  opaque
+
+  every digits: Int {
+    every places: Int {
+      every divisor: F64 {
+        if 0 <= digits <= 1 << 53 and is_power_of_ten(divisor, places) {
+          is_quotient(F64(digits) / divisor, digits, places, divisor.bits() / (1 << 63))
+        }
+      }
+    }
+  }
+}
+
+pub spec fn is_power_of_ten(value: F64, n: Int) -> Bool {
+  opaque
+
+  0 <= n <= 22 and compare(1, n, units(value.bits() % (1 << 63)), -1074) == 0
+}
+
+pub spec fn is_quotient(value: F64, digits: Int, places: Int, sign: Int) -> Bool {
+  rounds_to(digits, -places, value.bits() - sign * (1 << 63))
+}

@@ -34,12 +34,27 @@ pub inline fn Numeral.size(self) -> Int { @whole.size + @fraction.size }
 
 // Counts from the first digit, and passes over the point.
 pub inline fn Numeral.digit(self, index: Int) -> u8 {
+  proved require @is_valid(), 0 <= index < @digits().size
+  claim result == @digits()[index] - 48
+
+  prove grammar.is_digit(@digits()[index])
   (if index < @whole.size { @whole[index] } else { @fraction[index - @whole.size] }) - '0'
 }
 
 pub fn Numeral.leading_zeros(self) -> Int {
+  proved require @is_valid()
+  claim never panics
+  claim 0 <= result <= @size(), number_in(@digits()[..result]) == 0
+  claim result == @size() or @digits()[result] != '0'
+
   var count = 0
-  while count < @size() and @digit(count) == 0 { count += 1 }
+  while count < @size() and @digit(count) == 0 {
+    invariant 0 <= count <= @size(), number_in(@digits()[..count]) == 0
+
+    proof grammar.one_more_byte(@digits(), count)
+    count += 1
+  }
+
   count
 }
 

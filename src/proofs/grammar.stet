@@ -89,3 +89,27 @@ pub proof fn joins_the_digits(text: [u8], whole: [u8], fraction: [u8]) {
     splits_at(whole + fraction, whole.size)
   }
 }
+
+// The digits from `first` on, if those before it are zeros, are at least as large as their first.
+pub proof fn size_of_number(text: [u8], first: Int) {
+  require are_digits(text, 0, text.size), 0 <= first <= text.size, number_in(text[..first]) == 0
+  claim number_in(text) == number_in(text[first..]), number_in(text) < pow10(text.size - first)
+  claim if first < text.size and text[first] != '0' {
+    number_in(text) >= pow10(text.size - first - 1)
+  }
+
+  splits_at(text, first)
+  if first < text.size {
+    one_more_byte(text, first)
+    splits_at(text, first + 1)
+    rounding.keeps_order(1, number_in(text[..first + 1]), pow10(text.size - first - 1))
+  }
+}
+
+pub proof fn same_as_std(text: [u8]) {
+  require are_digits(text, 0, text.size)
+  decreases text.size
+  claim number_in(text) == value_of_digits(text, 10)
+
+  if text.size > 0 { same_as_std(text[..text.size - 1]) }
+}

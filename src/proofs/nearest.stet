@@ -92,3 +92,231 @@ proof fn is_clear_of_ties(product: powers.Product, extra_bits: Int, significand:
 
   cases extra_bits
 }
+
+proof fn fits_in_a_word(numeral: Numeral, first: Int) {
+  spec all = numeral.digits()
+
+  require numeral.is_valid(),
+    0 <= first <= all.size <= first + word_digits,
+    number_in(all[..first]) == 0
+
+  claim numeral.low_bits == numeral.value()
+
+  grammar.size_of_number(all, first)
+  pow10_grows(all.size - first, word_digits)
+}
+
+proof fn power_is_exact(n: Int) {
+  require 0 <= n < exact_powers.size
+  claim n <= 22, rounding.is_power_of_ten(exact_powers[n], n), exact_powers[n].bits() < 1 << 63
+}
+
+// The big numbers' claims have powers of their own.
+proof fn same_powers(n: Int) {
+  decreases max(n, 0)
+  claim big.power(2, max(n, 0)) == pow2(n), big.power(10, max(n, 0)) == pow10(n)
+
+  if n > 0 { same_powers(n - 1) }
+}
+
+proof fn as_fraction(digits: Int, tens: Int, count: Int, twos: Int) {
+  spec left = digits * pow10(tens) * pow2(-twos)
+  spec right = count * (pow10(-tens) * pow2(twos))
+
+  claim compare(digits, tens, count, twos)
+    == if left < right { -1 } else if left == right { 0 } else { 1 }
+
+  unfold compare(digits, tens, count, twos)
+}
+
+proof fn first_bit_is_near(digits: Int, tens: Int, top_bits: Int, bottom_bits: Int) {
+  spec top = digits * pow10(tens)
+  spec bottom = pow10(-tens)
+
+  require digits > 0, top_bits >= 0, bottom_bits >= 0
+  require top < big.power(2, top_bits), top_bits == 0 or big.power(2, top_bits - 1) <= top
+  require bottom < big.power(2, bottom_bits),
+    bottom_bits == 0 or big.power(2, bottom_bits - 1) <= bottom
+
+  claim compare(digits, tens, 1, top_bits - bottom_bits - 1) >= 0
+  claim compare(digits, tens, 1, top_bits - bottom_bits + 1) < 0
+
+  rounding.keeps_order(1, digits, pow10(tens))
+  same_powers(top_bits)
+  same_powers(top_bits - 1)
+  same_powers(bottom_bits)
+  same_powers(bottom_bits - 1)
+  prove top_bits > 0, bottom_bits > 0
+  low = top_bits - bottom_bits - 1
+  as_fraction(digits, tens, 1, low)
+  quotient_of_powers(top_bits - 1, bottom_bits)
+  rounding.keeps_order(pow2(top_bits - 1), top, pow2(-low))
+  rounding.keeps_order(bottom, pow2(bottom_bits), pow2(low))
+  high = top_bits - bottom_bits + 1
+  as_fraction(digits, tens, 1, high)
+  quotient_of_powers(top_bits, bottom_bits - 1)
+  rounding.keeps_order(top, pow2(top_bits), pow2(-high))
+  rounding.keeps_order(pow2(bottom_bits - 1), bottom, pow2(high))
+}
+
+proof fn quotient_of_powers(a: Int, b: Int) {
+  require a >= 0, b >= 0
+  claim pow2(a) * pow2(b - a) == pow2(b) * pow2(a - b)
+
+  if a >= b { pow2_of_sum(b, a - b) } else { pow2_of_sum(a, b - a) }
+}
+
+// `first` is the place of a number's first bit.
+proof fn has_53_bits(digits: Int, tens: Int, first: Int, exponent: Int) {
+  require compare(digits, tens, 1, first) >= 0, compare(digits, tens, 1, first + 1) < 0
+  require exponent == max(first - 52, min_exponent)
+  claim exponent == min_exponent or compare(digits, tens, 1 << 53, exponent - 1) >= 0
+  claim compare(digits, tens, 1 << 53, exponent) < 0
+
+  prove pow2(53) == 1 << 53
+
+  rounding.move_twos(digits, tens, 1, first, 53)
+  rounding.move_twos(digits, tens, 1, first + 1, 53)
+  rounding.move_twos(digits, tens, 1 << 53, exponent, exponent - first + 52)
+  rounding.compare_grows(
+    digits,
+    digits,
+    tens,
+    (1 << 53) * pow2(exponent - first + 52),
+    1 << 53,
+    first - 52,
+  )
+}
+
+proof fn rounds_by_remainder(digits: Int, tens: Int, exponent: Int, quotient: Int, remainder: Int) {
+  spec divisor = pow10(-tens) * pow2(exponent)
+  spec goes_up = 2 * remainder > divisor or (2 * remainder == divisor and quotient % 2 == 1)
+
+  require min_exponent <= exponent <= max_exponent, quotient >= 0, 0 <= remainder < divisor
+  require digits * pow10(tens) * pow2(-exponent) == quotient * divisor + remainder
+  require exponent == min_exponent or compare(digits, tens, 1 << 53, exponent - 1) >= 0
+  require compare(digits, tens, 1 << 53, exponent) < 0
+
+  claim quotient < 1 << 53
+  claim rounds_to(digits, tens, rounding.packed(quotient + Int(goes_up), exponent))
+
+  significand = quotient + Int(goes_up)
+  as_fraction(digits, tens, 1 << 53, exponent)
+  rounding.keeps_order(1 << 53, quotient, divisor)
+  rounding.compare_doubled(digits, tens, 1 << 52, exponent)
+  as_fraction(digits, tens, 1 << 52, exponent)
+  rounding.keeps_order(quotient + 1, 1 << 52, divisor)
+  halves_as_fraction(digits, tens, 2 * significand - 1, exponent)
+  halves_as_fraction(digits, tens, 2 * significand + 1, exponent)
+  rounding.rounds_to_packed(digits, tens, significand, exponent)
+}
+
+proof fn halves_as_fraction(digits: Int, tens: Int, halves: Int, twos: Int) {
+  spec left = 2 * (digits * pow10(tens) * pow2(-twos))
+  spec right = halves * (pow10(-tens) * pow2(twos))
+
+  claim compare(digits, tens, halves, twos - 1)
+    == if left < right { -1 } else if left == right { 0 } else { 1 }
+
+  rounding.compare_scaled(digits, tens, halves, twos - 1, 2)
+  rounding.compare_doubled(2 * digits, tens, halves, twos)
+  as_fraction(2 * digits, tens, halves, twos)
+}
+
+spec fn decisive(all: [u8]) -> [u8] {
+  size = min(all.size, decisive_digits)
+  if number_in(all[size..]) > 0 { all[..size] + ['1'] } else { all[..size] }
+}
+
+// `place` is that of the first digit.
+proof fn decisive_digits_are_enough(all: [u8], kept: [u8], place: Int, bits: Int) {
+  require are_digits(all, 0, all.size), all.size > 0, all[0] != '0', kept == decisive(all)
+  require place <= max_place, rounds_to(number_in(kept), place + 1 - kept.size, bits)
+  claim rounds_to(number_in(all), place + 1 - all.size, bits)
+
+  size = min(all.size, decisive_digits)
+  leading = number_in(all[..size])
+  tens = place + 1 - size
+  grammar.splits_at(all, size)
+  if number_in(all[size..]) == 0 {
+    rounding.rounds_with_zeros(leading, tens, bits, all.size - size)
+  } else {
+    grammar.size_of_number(all[..size], 0)
+    prove kept[..size] == all[..size]
+    prove number_in(kept) == leading * 10 + 1
+    rounding.rounds_within_range(number_in(kept), tens - 1, bits)
+    unfold rounds_to(number_in(kept), tens - 1, bits)
+    unfold rounds_to(number_in(all), place + 1 - all.size, bits)
+    prove pow10(1) == 10
+    same_side_of_tie(leading, tens, 1, 1, bits)
+    same_side_of_tie(leading, tens, number_in(all[size..]), all.size - size, bits)
+    if bits > 0 {
+      same_side_of_tie(leading, tens, 1, 1, bits - 1)
+      same_side_of_tie(leading, tens, number_in(all[size..]), all.size - size, bits - 1)
+    }
+  }
+}
+
+// No tie lies between two neighbors that have all the decisive digits, so any more digits that
+// aren't all 0 have the same effect.
+proof fn same_side_of_tie(leading: Int, tens: Int, more: Int, size: Int, bits: Int) {
+  require leading >= pow10(decisive_digits - 1),
+    tens < 0,
+    size >= 0,
+    0 < more < pow10(size),
+    bits >= 0
+  claim rounding.compare_halfway(leading * pow10(size) + more, tens - size, bits)
+    == if rounding.compare_halfway(leading, tens, bits) >= 0 { 1 } else { -1 }
+
+  exponent = max(bits / (1 << 52), 1) - 1075
+  significand = bits - rounding.packed(0, exponent)
+  halves = 2 * significand + 1
+  longer = leading * pow10(size) + more
+  rounding.halfway_above(leading, tens, significand, exponent)
+  rounding.halfway_above(longer, tens - size, significand, exponent)
+  no_tie_between(leading, tens, halves, exponent - 1)
+  rounding.move_tens(leading, tens, halves, exponent - 1, size)
+  rounding.move_tens(leading + 1, tens, halves, exponent - 1, size)
+  rounding.compare_grows(leading * pow10(size), longer, tens - size, halves, halves, exponent - 1)
+  rounding.compare_grows(
+    longer,
+    (leading + 1) * pow10(size),
+    tens - size,
+    halves,
+    halves,
+    exponent - 1,
+  )
+}
+
+proof fn no_tie_between(leading: Int, tens: Int, halves: Int, twos: Int) {
+  require leading >= pow10(decisive_digits - 1), tens < 0, 0 < halves < 1 << 54, twos >= -1075
+  claim compare(leading, tens, halves, twos) >= 0 or compare(leading + 1, tens, halves, twos) <= 0
+
+  if tens <= twos {
+    // The tie is a whole number of these units.
+    five_to_the(-tens)
+    whole = halves * pow2(twos - tens) * Int(5).power(-tens)
+    rounding.move_twos(whole, tens, halves, twos, twos - tens)
+    as_fraction(whole, tens, halves * pow2(twos - tens), tens)
+    prove compare(whole, tens, halves, twos) == 0
+    if whole <= leading {
+      rounding.compare_grows(whole, leading, tens, halves, halves, twos)
+    } else {
+      rounding.compare_grows(leading + 1, whole, tens, halves, halves, twos)
+    }
+  } else {
+    // The tie has too few digits to reach this far.
+    prove every n in -1074..0 { compare(pow10(decisive_digits - 1), n, 1 << 54, n - 1) >= 0 }
+    rounding.move_twos(leading, tens, 1 << 54, tens - 1, tens - 1 - twos)
+    rounding.compare_grows(pow10(decisive_digits - 1), leading, tens, 1 << 54, 1 << 54, tens - 1)
+    rounding.compare_grows(leading, leading, tens, (1 << 54) * pow2(tens - 1 - twos), halves, twos)
+  }
+}
+
+proof fn five_to_the(n: Int) {
+  require n >= 0
+  decreases n
+  claim pow10(n) == Int(5).power(n) * pow2(n)
+
+  if n > 0 { five_to_the(n - 1) }
+}

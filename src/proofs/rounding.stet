@@ -309,3 +309,18 @@ pub proof fn underflows(digits: Int, tens: Int, size: Int) {
     compare_grows(digits, pow10(-324 - tens), tens, 1, 1, -1075)
   }
 }
+
+pub proof fn divides(digits: Int, places: Int, divisor: F64) {
+  require 0 <= digits <= 1 << 53, 0 <= places <= 22, is_power_of_ten(divisor, places)
+  claim if division_is_correct() {
+    is_quotient(F64(digits) / divisor, digits, places, divisor.bits() / (1 << 63))
+  }
+
+  unfold division_is_correct()
+}
+
+pub proof fn rounds_within_range(digits: Int, tens: Int, bits: Int) {
+  claim if rounds_to(digits, tens, bits) { 0 <= bits <= 0x7ff << 52 }
+
+  unfold rounds_to(digits, tens, bits)
+}
