@@ -6,8 +6,10 @@ import ./src/binary { infinity_bits, sign_bit }
 import ./src/digits
 import ./src/everyday { Binade }
 import ./src/glance
+import ./src/grammar
 import ./src/layout { TextSize }
 import ./src/nearest
+import ./src/rounding
 import ./src/syntax
 
 // The size of the longest text, such as -2.2250738585072014e-308.
@@ -56,15 +58,24 @@ pub fn parse(text: [u8]) -> F64 fails NotANumber {
 
 // This is `simd` so that it isn't inlined into the caller's loop.
 simd fn parse_any(text: [u8]) -> F64 fails NotANumber {
-  if glance.read_scientific(text) is some(value) { return value }
+  if glance.read_scientific(text) is some(value) { value } else { parse_plainly(text) }
+}
+
+inline fn parse_plainly(text: [u8]) -> F64 fails NotANumber {
+  claim never panics except ["deep recursion"]
+  claim succeeds == grammar.is_number(text)
+  claim if fails problem { grammar.fault(text) == problem.offset }
+  claim if succeeds and rounding.division_is_correct() { grammar.reads_as(text, result) }
+
   (is_negative, start) = syntax.scan_sign(text, 0)
   sign = u64(is_negative) << 63
   numeral = syntax.scan_numeral(text, start) catch problem {
-    magnitude = parse_word(text[start..]) else fail problem
-    return F64.from_bits(sign | magnitude)
+    return F64.from_bits(sign | (parse_word(text[start..]) else fail problem))
   }
 
-  F64.from_bits(sign | nearest.round(numeral))
+  magnitude = nearest.round(numeral)
+  proof nearest.completes(text, numeral.value(), numeral.exponent, magnitude, sign | magnitude)
+  F64.from_bits(sign | magnitude)
 }
 
 fn reads_as(text: [u8], value: F64) -> Bool {

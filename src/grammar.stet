@@ -63,6 +63,8 @@ pub spec fn is_infinity(text: [u8]) -> Bool { is_word(text, "inf") or is_word(te
 
 pub spec fn is_nan(text: [u8]) -> Bool { is_word(text, "nan") }
 
+pub spec fn is_number(text: [u8]) -> Bool { is_decimal(text) or is_infinity(text) or is_nan(text) }
+
 // The whole number that some digits spell. It passes over other bytes, such as a sign or a point.
 pub spec fn number_in(text: [u8]) -> Int {
   decreases text.size
@@ -87,6 +89,12 @@ pub spec fn tens(text: [u8]) -> Int { exponent_at(text, digits_end(text)) - plac
 // Whether a text is a decimal that rounds to the double with these bits, with the same sign.
 pub spec fn rounds_to(text: [u8], bits: u64) -> Bool {
   is_decimal(text) and rounding.rounds_to(digits(text), tens(text), bits - sign(text) * (1 << 63))
+}
+
+// Whether this is the right value for a text that's a number.
+pub spec fn reads_as(text: [u8], value: F64) -> Bool {
+  if is_decimal(text) { return rounds_to(text, value.bits()) }
+  if is_nan(text) { value.is_nan() } else { value.bits() == sign(text) * (1 << 63) + (0x7ff << 52) }
 }
 
 // A check of these definitions on known texts.

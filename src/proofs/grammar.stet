@@ -113,3 +113,29 @@ pub proof fn same_as_std(text: [u8]) {
 
   if text.size > 0 { same_as_std(text[..text.size - 1]) }
 }
+
+// Whether a text starts as the printer's do: any minus sign, and then digits up to `end`, with a
+// point among them unless `middle` is `end`.
+pub spec fn has_form(text: [u8], middle: Int, end: Int) -> Bool {
+  sign(text) <= middle <= end <= text.size
+    and end - sign(text) > Int(middle < end)
+    and (middle == end or text[middle] == '.')
+    and every at in sign(text)..end { at == middle or is_digit(text[at]) }
+}
+
+pub proof fn reads_form(text: [u8], middle: Int, end: Int) {
+  require has_form(text, middle, end), end == text.size or text[end] is 'e' | 'E'
+  claim point(text) == middle, digits_end(text) == end, has_digits(text)
+
+  prove after_sign(text, 0) == sign(text)
+
+  skips_digits(text, sign(text), middle)
+  if middle < end { skips_digits(text, middle + 1, end) }
+}
+
+pub proof fn number_is_bounded(text: [u8]) {
+  decreases text.size
+  claim number_in(text) < pow10(text.size)
+
+  if text.size > 0 { number_is_bounded(text[..text.size - 1]) }
+}
