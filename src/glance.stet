@@ -6,9 +6,13 @@
 // This never refuses a text. It returns none for all that it can't be sure of, and the caller then
 // reads those the long way.
 
+part proofs/glance
+
 import ./binary { Sign, fraction_bits }
+import ./grammar { number_in }
 import ./nearest
 import ./powers
+import ./rounding
 import ./rows { Row }
 import ./syntax
 
@@ -16,9 +20,20 @@ const max_short = 8
 const max_medium = 15
 const max_long = 24
 
+// Whatever is read here is a decimal, and is rounded correctly.
+pub spec fn is_right(text: [u8], answer: F64?) -> Bool {
+  value = answer else return true
+  grammar.is_decimal(text)
+    and (not rounding.division_is_correct() or grammar.rounds_to(text, value.bits()))
+}
+
 // Reads a number that has no exponent. A caller that searches for the end of a line 16 bytes at a
 // time has just made the first choice here, so it's predicted even if the sizes are shuffled.
 pub inline fn read_plain(text: [u8]) -> F64? {
+  claim never panics
+  claim never allocates
+  claim is_right(text, result)
+
   if text.size > max_medium {
     return if text.size <= max_long { read_long(text) } else { none }
   }
@@ -30,12 +45,24 @@ pub inline fn read_plain(text: [u8]) -> F64? {
 // Reads a number in the form that the printer gives one with an exponent: a digit, any others after
 // a point, and then a suffix of three to five bytes, as in -4.5e-5.
 pub inline fn read_scientific(text: [u8]) -> F64? {
+  claim never panics
+  claim never allocates
+  claim is_right(text, result)
+
   if text.size < 4 { return none }
   end = text.size - suffix_size(text)
   sign = sign_of(text)
   if end <= sign or (end > sign + 1 and text[sign + 1] != '.') { return none }
   tens = syntax.scan_exponent(text, end) catch _ { return none }
-  bits = try nearest.estimate(try scan_digits(text[..end]), tens - max(end - sign - 2, 0))
+  digits = try scan_digits(text[..end])
+  places = max(end - sign - 2, 0)
+  bits = try nearest.estimate(digits, tens - places)
+  proof {
+    prove grammar.has_form(text, sign + 1, end)
+    grammar.reads_form(text, sign + 1, end)
+    nearest.completes(text, digits, tens - places, bits, (u64(sign) << 63) | bits)
+  }
+
   F64.from_bits((u64(sign) << 63) | bits)
 }
 
@@ -50,6 +77,7 @@ inline fn suffix_size(text: [u8]) -> Int {
 // Returns a plain decimal's digits as a whole number, without its sign or its point.
 inline fn scan_digits(text: [u8]) -> u64? {
   require text.size >= 1
+  claim if result is some(digits) { is_plain(text) and digits == number_in(text) }
 
   if text.size <= max_short { return u64((try scan_short(text)).0) }
   if text.size <= max_medium { return (try scan_medium(text)).0 }
@@ -79,14 +107,17 @@ const no_text = [u8(0); 4]
 
 simd fn read_short(text: [u8]) -> F64? {
   require 1 <= text.size <= max_short
+  claim is_right(text, result)
 
   (digits, divisor) = try scan_short(text)
+  proof divides(text, digits, divisor)
   F64(digits) / divisor
 }
 
 // Returns the digits as a whole number, and what to divide that by.
 inline fn scan_short(text: [u8]) -> (u32, F64)? {
   require 1 <= text.size <= max_short
+  claim if result is some((digits, divisor)) { is_fraction(text, digits, divisor) }
 
   source = if text.size >= 4 { text } else { no_text[..] }
   words = [source.load_le32(0), source.load_le32(source.size - 4), 0, 0]
@@ -96,9 +127,19 @@ inline fn scan_short(text: [u8]) -> (u32, F64)? {
   row[9] = text[text.size >> 1]
   row[10] = text[text.size - 1]
 
-  plan = short_plans[rows.points(row).trailing_zeros()][text.size - 1][sign_of(text)]
+  prove is_loaded(text, row)
+  lane = rows.points(row).trailing_zeros()
+  plan = short_plans[lane][text.size - 1][sign_of(text)]
   digits = rows.pick(row, rows.twice(plan.picks.load_le64(0)))
   if not rows.are_digits(digits, digits) { return none }
+  proof {
+    plan_is_right(lane, text.size, sign_of(text))
+    unfold is_plan_right(lane, text.size, sign_of(text))
+    picks_the_digits(text, row, plan.picks, digits, offset(lane, text.size), text.size)
+    is_all_read(text, offset(lane, text.size))
+    adds_up(digits)
+  }
+
   (rows.eights(digits, digits).load_le32(0), plan.divisor)
 }
 
@@ -115,18 +156,33 @@ fn short_plan(lane: Int, size: Int, sign: Sign) -> ShortPlan {
 
 simd fn read_medium(text: [u8]) -> F64? {
   require max_short < text.size <= max_medium
+  claim is_right(text, result)
 
   (digits, divisor) = try scan_medium(text)
+  proof divides(text, digits, divisor)
   F64(Int(digits)) / divisor
 }
 
 inline fn scan_medium(text: [u8]) -> (u64, F64)? {
   require max_short < text.size <= max_medium
+  claim if result is some((digits, divisor)) { is_fraction(text, digits, divisor) }
 
   row = rows.join(text.load_le64(0), text.load_le64(text.size - 8))
-  plan = medium_plans[rows.points(row).trailing_zeros()][text.size - max_short - 1][sign_of(text)]
+  prove is_loaded(text, row)
+  lane = rows.points(row).trailing_zeros()
+  plan = medium_plans[lane][text.size - max_short - 1][sign_of(text)]
   digits = rows.pick(row, plan.picks)
   if not rows.are_digits(digits, digits) { return none }
+  proof {
+    plan_is_right(lane, text.size, sign_of(text))
+    unfold is_plan_right(lane, text.size, sign_of(text))
+    picks_the_digits(text, row, plan.picks, digits, offset(lane, text.size), text.size)
+    is_all_read(text, offset(lane, text.size))
+    adds_up(digits)
+    grammar.number_is_bounded(text)
+    pow10_grows(text.size, max_medium)
+  }
+
   (sixteen(rows.eights(digits, digits)), plan.divisor)
 }
 
@@ -142,14 +198,20 @@ fn medium_plan(lane: Int, size: Int, sign: Sign) -> MediumPlan {
 
 simd fn read_long(text: [u8]) -> F64? {
   require max_medium < text.size <= max_long
+  claim is_right(text, result)
 
   (digits, plan) = try scan_long(text)
-  round(digits, plan)
+  round(digits, plan, proof_only(grammar.places(text)), proof_only(grammar.sign(text)))
 }
 
 // Any point has to be in the first eight bytes, so the last eight need no picking.
 inline fn scan_long(text: [u8]) -> (u64, read LongPlan)? {
   require max_medium < text.size <= max_long
+  claim if result is some((digits, plan)) {
+    is_plain(text)
+      and digits == number_in(text)
+      and is_scale(plan, grammar.places(text), grammar.sign(text))
+  }
 
   var row = [u8(0); 16]
   for k in 0..16 { row[k] = text[k] }
@@ -158,6 +220,18 @@ inline fn scan_long(text: [u8]) -> (u64, read LongPlan)? {
   front = rows.pick(row, plan.picks)
   back = rows.values(rows.twice(text.load_le64(text.size - 8)))
   if not rows.are_digits(front, back) { return none }
+  proof {
+    point = if lane < 8 { lane } else { text.size }
+    prove lane == 8 or lane == rows.points(row).trailing_zeros()
+    prove is_loaded(text, row)
+    prove every k in 0..8 { back[k] == text[text.size - 8 + k] -% '0' }
+    plan_is_right(lane, text.size, sign_of(text))
+    unfold is_plan_right(lane, text.size, sign_of(text))
+    picks_the_digits(text, row, plan.picks, front, point, text.size - 8)
+    adds_up(front)
+    ends_in_eight_digits(text, back)
+    is_all_read(text, point)
+  }
 
   // More than 19 digits may not fit in a word.
   groups = rows.eights(front, back)
@@ -166,7 +240,10 @@ inline fn scan_long(text: [u8]) -> (u64, read LongPlan)? {
 }
 
 // This is nearest.stet's estimate, with half of the power, for a number that's well within range.
-inline fn round(digits: u64, plan: LongPlan) -> F64? {
+inline fn round(digits: u64, plan: LongPlan, places: ProofOnly<Int>, sign: ProofOnly<Int>) -> F64? {
+  proved require is_scale(plan, places, sign)
+  claim if result is some(value) { rounding.is_quotient(value, digits, places, sign) }
+
   if digits == 0 { return none }
   zeros = digits.leading_zeros()
   product = (digits <<% zeros).mul_high(plan.power)
@@ -176,7 +253,16 @@ inline fn round(digits: u64, plan: LongPlan) -> F64? {
   // they're a half or just below, which adding this turns into 1 or 0.
   rounded = (product >> Int(top)) + (1 << 9) + 1
   if (rounded & ((1 << 10) - 2)) == 0 { return none }
-  F64.from_bits(plan.base +% ((top -% u64(zeros)) <<% fraction_bits) +% (rounded >> 10))
+  bits = plan.base +% ((top -% u64(zeros)) <<% fraction_bits) +% (rounded >> 10)
+  proof {
+    exponent = powers.floor_log2_pow10(-places) + 11 + top - zeros
+    ten_bits_are_enough(digits, -places, product, rounded, exponent)
+    prove -200 <= exponent <= 12
+    prove bits == sign * (1 << 63) + rounding.packed(rounded >> 10, exponent)
+    prove F64.from_bits(bits).bits() == bits
+  }
+
+  F64.from_bits(bits)
 }
 
 fn long_plan(lane: Int, size: Int, sign: Sign) -> LongPlan {
@@ -193,6 +279,8 @@ fn long_plan(lane: Int, size: Int, sign: Sign) -> LongPlan {
 inline fn sign_of(text: [u8]) -> Sign { Int(text[0] == '-') }
 
 inline fn sixteen(groups: Row) -> u64 {
+  claim result == groups.load_le32(0) * 100_000_000 + groups.load_le32(4)
+
   pair = groups.load_le64(0)
   u64(u32.wrap(pair)) * 100_000_000 + (pair >> 32)
 }

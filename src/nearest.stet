@@ -104,7 +104,7 @@ pub inline fn estimate(digits: u64, tens: Int) -> u64? {
   // The number is about product.high * 2^twos, and product.high has 63 or 64 bits.
   twos = floor_log2_pow10(power) + 1 - zeros
   exponent = max(twos + 10 + Int(product.high >> 63), min_exponent)
-  proof product_is_near(digits, power, zeros, product)
+  proof product_is_near(digits, power, zeros, product.value())
   proof if exponent > min_exponent {
     has_hidden_bit(digits, tens, product.value(), twos, exponent)
   }

@@ -28,13 +28,20 @@ const scaled_powers: List<Scaled> =
 
 pub inline fn scaled(power: Power) -> Scaled { scaled_powers[power - min_power] }
 
-// The prover checks this of every entry in the table that was built.
-pub proof fn entry_is_right(power: Power) {
-  spec twos = floor_log2_pow10(power) - 127
+pub spec fn is_entry_right(power: Power) -> Bool {
+  entry = scaled(power)
+  twos = floor_log2_pow10(power) - 127
+  entry.high >= 1 << 63
+    and entry.low < u64.max_value()
+    and compare(1, power, entry.value(), twos) >= 0
+    and compare(1, power, entry.value() + 1, twos) < 0
+}
 
-  claim scaled(power).high >= 1 << 63, scaled(power).low < u64.max_value()
-  claim compare(1, power, scaled(power).value(), twos) >= 0
-  claim compare(1, power, scaled(power).value() + 1, twos) < 0
+// The prover checks each entry of the table that was built.
+pub proof fn entry_is_right(power: Power) {
+  claim is_entry_right(power)
+
+  prove every each in min_power..max_power + 1 { is_entry_right(each) }
 }
 
 // Multiplies by log2(10) in fixed point.

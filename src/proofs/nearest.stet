@@ -4,15 +4,15 @@ part of nearest
 
 // Digits that are moved to the top of their word, times the table's entry, are too low by less than
 // one in the product's middle word.
-pub proof fn product_is_near(digits: u64, power: Power, zeros: Int, product: powers.Product) {
+pub proof fn product_is_near(digits: u64, power: Power, zeros: Int, product: Int) {
   spec twos = floor_log2_pow10(power) + 1 - zeros
 
   require digits > 0, zeros == digits.leading_zeros()
-  require product.value() == powers.scaled(power).value() * (digits <<% zeros)
+  require product == powers.scaled(power).value() * (digits <<% zeros)
 
-  claim zeros < 64, product.high >= 1 << 62
-  claim compare(digits, power, product.value(), twos - 128) >= 0
-  claim compare(digits, power, product.value() + (1 << 64), twos - 128) < 0
+  claim zeros < 64, product >= 1 << 190
+  claim compare(digits, power, product, twos - 128) >= 0
+  claim compare(digits, power, product + (1 << 64), twos - 128) < 0
 
   entry = powers.scaled(power).value()
   lifted = Int(digits <<% zeros)
@@ -21,18 +21,18 @@ pub proof fn product_is_near(digits: u64, power: Power, zeros: Int, product: pow
   rounding.keeps_order(1 << 127, entry, lifted)
   rounding.move_twos(1, power, entry, twos + zeros - 128, zeros)
   rounding.move_twos(1, power, entry + 1, twos + zeros - 128, zeros)
-  rounding.compare_from_below(digits, power, product.value(), twos - 128, entry * pow2(zeros), 1)
+  rounding.compare_from_below(digits, power, product, twos - 128, entry * pow2(zeros), 1)
   rounding.compare_from_above(
     digits,
     power,
-    product.value() + (1 << 64),
+    product + (1 << 64),
     twos - 128,
     (entry + 1) * pow2(zeros),
     1,
   )
 }
 
-proof fn lifts_to_the_top(digits: u64, zeros: Int) {
+pub proof fn lifts_to_the_top(digits: u64, zeros: Int) {
   require digits > 0, zeros == digits.leading_zeros()
   claim zeros < 64, digits <<% zeros >= 1 << 63, digits <<% zeros == digits * pow2(zeros)
 
