@@ -53,6 +53,17 @@ pub fn to_text(value: F64) -> Text {
 pub fn parse(text: [u8]) -> F64 fails NotANumber {
   claim terminates
 
+  // The big numbers' library has recursions, whose depth isn't proved. No number here has 4,000
+  // bits.
+  claim never panics except ["deep recursion"]
+
+  // Just the numbers are accepted, and anything else is refused where it goes wrong.
+  claim succeeds == grammar.is_number(text)
+  claim if fails problem { grammar.fault(text) == problem.offset }
+
+  // A decimal reads as the nearest double, and a tie goes to the even one.
+  claim if succeeds and rounding.division_is_correct() { grammar.reads_as(text, result) }
+
   glance.read_plain(text) else parse_any(text)
 }
 
