@@ -121,6 +121,7 @@ inline fn write_with_room(value: F64, edit out: [u8]) -> Size {
 // the first free of the registers and stack that the second needs.
 simd fn write_everyday(bits: u64, binade: Binade, edit out: [u8]) -> TextSize {
   require out.size >= layout.room
+  proved require everyday.find_binade(bits) == binade
   claim out[result..] == (old out)[result..]
 
   layout.write_plain(everyday.shortest(bits, binade), Int(bits >> 63), edit out)

@@ -6,6 +6,7 @@
 // one of the two next to the value.
 
 import ./binary { Binary, Exponent, hidden_bit }
+import ./brevity
 import ./powers { Scaled, floor_log2_pow10 }
 
 const smallest_of_sixteen: u64 = 1_000_000_000_000_000
@@ -16,6 +17,20 @@ pub type Leading = u64 where it < 10 * smallest_of_sixteen
 // `has_last`, one more digit follows, which isn't 0. Without it, `last` has to be 0 if its place is
 // before the point, and is otherwise ignored.
 pub data Digits { leading: Leading, last: u8, has_last: Bool, exponent: Int }
+
+// All of the digits as one number, whose last stands for 10^(exponent - 1).
+pub spec fn Digits.value(self) -> Int {
+  @leading * 10 + if @has_last { @last } else { 0 }
+}
+
+pub spec fn Digits.is_valid(self) -> Bool {
+  @leading >= smallest_of_sixteen / 10
+    and if @has_last { 1 <= @last <= 9 } else { @last == 0 or @exponent <= 0 }
+}
+
+pub spec fn Digits.is_shortest_for(self, magnitude: Int) -> Bool {
+  @is_valid() and brevity.is_shortest(@value(), @exponent - 1, magnitude)
+}
 
 pub inline fn Digits.is_short(self) -> Bool { @leading < smallest_of_sixteen }
 

@@ -3,8 +3,12 @@
 // This is the method of digits.stet. But at these sizes the scaled interval's width fits in 64 bits
 // after the point, so no comparison is ever too close to call.
 
+part proofs/everyday
+
 import ./binary { Significand, fraction_bits }
+import ./brevity { Ruler }
 import ./digits { Digits }
+import ./rounding
 
 // The exponent fields from 2^-13, which is about 0.00012, up to but not including 2^52. All of
 // these numbers are written without an exponent.
@@ -54,6 +58,10 @@ fn all_scales() -> [Scale; field_count] {
 // No interval here ends on a whole number, so it doesn't matter who owns the ends. A power of two
 // needs no care either, since it scales to a whole number, and so is its own shortest decimal.
 pub inline fn shortest(bits: u64, binade: Binade) -> Digits {
+  proved require binary.field(bits) == first_field + binade
+  claim never panics
+  claim result.is_shortest_for(bits % (1 << 63)), -4 <= result.place() <= 15
+
   scale = scales[binade]
 
   // The interval's upper end is the significand, with its hidden bit, and a half.
@@ -63,6 +71,13 @@ pub inline fn shortest(bits: u64, binade: Binade) -> Digits {
 
   // The interval holds that whole number if it's within a width. If not, the value needs tenths.
   tenths = (past_whole +% scale.rounding).mul_high(tilted_ten) >> 56
+  proof {
+    significand = bits % (1 << 52) + (1 << 52)
+    prove upper_end == significand * 2048 + 1024
+    prove whole * (1 << 64) + past_whole == upper_end * scale.factor
+    product_decides(binade, significand, whole, past_whole, tenths)
+  }
+
   Digits {
     leading: whole,
     last: u8(tenths),
