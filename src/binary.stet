@@ -24,6 +24,9 @@ pub data Binary { significand: Significand, exponent: Exponent }
 pub inline fn field(bits: u64) -> Int { Int((bits >> fraction_bits) & 0x7ff) }
 
 pub inline fn unpack(magnitude: Magnitude) -> Binary {
+  claim (result.exponent - min_exponent) * hidden_bit + result.significand == magnitude
+  claim result.significand >= hidden_bit or result.exponent == min_exponent
+
   biased = Int(magnitude >> fraction_bits)
   fraction = magnitude & (hidden_bit - 1)
   if biased == 0 {

@@ -5,9 +5,12 @@
 // shortest if it's there. Otherwise the whole numbers in it are equally short, and the closest is
 // one of the two next to the value.
 
+part proofs/digits
+
 import ./binary { Binary, Exponent, hidden_bit }
-import ./brevity
+import ./brevity { Ruler, bits_of, is_ordinary }
 import ./powers { Scaled, floor_log2_pow10 }
+import ./rounding
 
 const smallest_of_sixteen: u64 = 1_000_000_000_000_000
 
@@ -44,6 +47,10 @@ const half: u64 = 1 << 63
 
 // The value can't be zero.
 pub inline fn shortest(value: Binary) -> Digits {
+  proved require is_ordinary(value)
+  claim never panics
+  claim result.is_shortest_for(bits_of(value))
+
   if value.significand > hidden_bit and estimate(value) is some(digits) { return digits }
   find_exactly(value)
 }
@@ -52,10 +59,12 @@ pub inline fn shortest(value: Binary) -> Digits {
 // call. It scales by a further tenth, so the multiples of ten become the whole numbers.
 inline fn estimate(value: Binary) -> Digits? {
   require value.significand > hidden_bit
+  claim if result is some(found) { found.is_shortest_for(bits_of(value)) }
 
   exponent = interval_log10(value.exponent, false) + 1
   power = powers.scaled(-exponent)
   shift = value.exponent + floor_log2_pow10(-exponent) + 5
+  proof estimate_scale_is_right(value.exponent)
   sixteenths = power.times(value.significand << shift)
   whole = sixteenths.high >> 4
   fraction = (sixteenths.high <<% 60) | (sixteenths.middle >> 4)
@@ -72,6 +81,15 @@ inline fn estimate(value: Binary) -> Digits? {
   holds_above = upper_end < fraction
   holds_whole = holds_above | (fraction < reach)
   tenths = fraction.mul_high(10) + (past_tenth >> 63)
+  proof {
+    prove value.significand << shift == value.significand * pow2(shift) by { cases shift }
+    prove reach == power.value() * pow2(shift) / (1 << 69) by { cases shift }
+    prove whole * (1 << 64) + fraction == sixteenths.value() / (1 << 68)
+    estimate_is_near(value, power.value() * pow2(shift), whole * (1 << 64) + fraction)
+    prove past_tenth + fraction.mul_high(10) * (1 << 64) == fraction * 10
+    margin_is_enough(brevity.ruler(value, exponent - 1), whole, fraction, reach, tenths)
+  }
+
   Digits {
     leading: whole + u64(holds_above),
     last: u8(tenths * u64(not holds_whole)),
@@ -81,46 +99,72 @@ inline fn estimate(value: Binary) -> Digits? {
 }
 
 // Compares two fractions around a circle, so 0.999… is close to 0.
-inline fn is_close(a: u64, b: u64) -> Bool { a -% b +% margin <= 2 * margin }
+inline fn is_close(a: u64, b: u64) -> Bool {
+  claim result or (Int(a) - b).abs() > margin
+
+  a -% b +% margin <= 2 * margin
+}
 
 fn find_exactly(value: Binary) -> Digits {
+  proved require is_ordinary(value)
+  claim never panics
+  claim result.is_shortest_for(bits_of(value))
+
   is_lopsided = value.is_lopsided()
   exponent = interval_log10(value.exponent, is_lopsided)
   power = powers.scaled(-exponent)
   shift = value.exponent + floor_log2_pow10(-exponent) + 1
+
+  spec r = brevity.ruler(value, exponent)
+  proof scale_is_right(value, is_lopsided)
 
   // These count quarters, so that the interval's ends are whole numbers before they're scaled.
   quarters = value.significand * 4
   middle = scale_to_odd(quarters << shift, power)
   lower_end = scale_to_odd((quarters - if is_lopsided { 1 } else { 2 }) << shift, power)
   upper_end = scale_to_odd((quarters + 2) << shift, power)
+  proof {
+    scales_exactly(value.exponent, is_lopsided, quarters, middle)
+    scales_exactly(value.exponent, is_lopsided, quarters - r.reach_down(), lower_end)
+    scales_exactly(value.exponent, is_lopsided, quarters + 2, upper_end)
+    quarters_decide(r, lower_end, middle, upper_end)
+  }
 
   // A reader gives a tie to the even significand, so an odd one doesn't own its ends.
   lowest = lower_end + (value.significand & 1)
   highest = upper_end - (value.significand & 1)
 
+  bits: ProofOnly<Int> = proof_only(bits_of(value))
   ten_below = middle / 40 * 10
-  if lowest <= ten_below * 4 { return pad(ten_below, exponent) }
-  if (ten_below + 10) * 4 <= highest { return pad(ten_below + 10, exponent) }
+  if lowest <= ten_below * 4 { return pad(ten_below, exponent, bits) }
+  if (ten_below + 10) * 4 <= highest { return pad(ten_below + 10, exponent, bits) }
 
   // Where the number above is the closer, it's in the interval, which reaches at least half a unit
   // up. But a lopsided interval can leave out the number below.
   below = middle / 4
   halfway = below * 4 + 2
   is_above_closer = middle > halfway or (middle == halfway and below % 2 == 1)
-  pad(below + u64(is_above_closer or below * 4 < lowest), exponent)
+  pad(below + u64(is_above_closer or below * 4 < lowest), exponent, bits)
 }
 
 // Returns number * 10^exponent.
-inline fn pad(number: u64, exponent: Int) -> Digits {
+inline fn pad(number: u64, exponent: Int, bits: ProofOnly<Int>) -> Digits {
   require number > 0
+  proved require number < 100 * smallest_of_sixteen, exponent.abs() <= 400
+  proved require brevity.is_shortest(number, exponent, bits)
+  claim never panics
+  claim result.is_shortest_for(bits)
 
   var padded = number, tens = exponent + 1
   while padded < 10 * smallest_of_sixteen {
+    invariant padded == number * pow10(exponent + 1 - tens), 0 < padded < 100 * smallest_of_sixteen
+    invariant 0 <= exponent + 1 - tens < padded
+
     padded *= 10
     tens -= 1
   }
 
+  proof brevity.stays_shortest(number, exponent, bits, exponent + 1 - tens)
   Digits { leading: padded / 10, last: u8(padded % 10), has_last: padded % 10 != 0, exponent: tens }
 }
 
@@ -135,8 +179,11 @@ pub inline fn interval_log10(exponent: Exponent, is_lopsided: Bool) -> Int {
 //
 // The table's entry is rounded up here, which makes the 192-bit product too large by at most n. So
 // a remainder of up to n counts as none. That's right because no product that the printer needs
-// comes so close to a whole number without being one, as a test shows for every exponent.
+// comes so close to a whole number without being one, which is proved for every exponent.
 inline fn scale_to_odd(n: u64, power: Scaled) -> u64 {
+  proved require power.low < u64.max_value()
+  claim result == to_odd(n, power.value() + 1)
+
   product = Scaled { ..power, low: power.low + 1 }.times(n)
   product.high | u64((product.middle != 0) | (product.low > n))
 }
