@@ -86,6 +86,13 @@ pub spec fn sign(text: [u8]) -> Int { Int(byte_at(text, 0) == '-') }
 pub spec fn digits(text: [u8]) -> Int { number_in(text[..digits_end(text)]) }
 pub spec fn tens(text: [u8]) -> Int { exponent_at(text, digits_end(text)) - places(text) }
 
+// Whether a decimal has no zeros to spare: none at the end of its fraction, and none at its start
+// unless that's all there is before the point.
+pub spec fn is_tidy(text: [u8]) -> Bool {
+  (places(text) == 0 or digits(text) % 10 != 0)
+    and (point(text) == sign(text) + 1 or byte_at(text, sign(text)) != '0')
+}
+
 // Whether a text is a decimal that rounds to the double with these bits, with the same sign.
 pub spec fn rounds_to(text: [u8], bits: u64) -> Bool {
   is_decimal(text) and rounding.rounds_to(digits(text), tens(text), bits - sign(text) * (1 << 63))

@@ -1,0 +1,162 @@
+// Why the grammar reads a spelled text as the number that it was spelled from.
+
+part of spelling
+
+// The printer's digits are always padded to 16 or 17.
+pub proof fn reads_back(digits: Int, tens: Int, sign: Int) {
+  spec spelled = text(digits, tens, sign)
+  spec dropped_zeros = grammar.tens(spelled) - tens
+
+  require 16 <= length(digits) <= 17, -324 <= first_place(digits, tens) <= 308, 0 <= sign <= 1
+
+  claim grammar.is_decimal(spelled), grammar.is_tidy(spelled), grammar.sign(spelled) == sign
+  claim dropped_zeros >= 0, grammar.digits(spelled) * pow10(dropped_zeros) == digits
+  claim every byte in spelled { byte < 128 }
+
+  place = first_place(digits, tens)
+  if -4 <= place <= 15 {
+    plain_reads_back(spelled, digits, tens, sign)
+  } else {
+    front = plain(digits, tens - place, sign)
+    suffix_is_right(place)
+    prove spelled[..front.size] == front, spelled[front.size..] == suffix(place)
+    plain_reads_back(spelled, digits, tens - place, sign)
+    suffix_reads_back(spelled, front.size, place)
+  }
+}
+
+pub spec fn is_suffix(ending: [u8], place: Int) -> Bool {
+  first = if place < 0 { 2 } else { 1 }
+  first < ending.size <= 5
+    and ending[0] == 'e'
+    and (place >= 0 or ending[1] == '-')
+    and grammar.are_digits(ending, first, ending.size)
+    and number_in(ending) == place.abs()
+}
+
+pub proof fn suffix_is_right(place: Int) {
+  require -324 <= place <= 308
+  claim is_suffix(suffix(place), place)
+
+  prove every each in -324..309 { is_suffix(suffix(each), each) }
+}
+
+proof fn suffix_reads_back(spelled: [u8], start: Int, place: Int) {
+  require 0 <= start <= spelled.size, is_suffix(spelled[start..], place)
+  claim grammar.exponent_fault(spelled, start) is none, grammar.exponent_at(spelled, start) == place
+  claim every at in start..spelled.size { spelled[at] < 128 }
+
+  first = start + if place < 0 { 2 } else { 1 }
+  prove every at in first..spelled.size { grammar.is_digit(spelled[start..][at - start]) }
+  prove grammar.is_digit(spelled[first])
+  grammar.skips_digits(spelled, first, spelled.size)
+}
+
+proof fn plain_reads_back(spelled: [u8], digits: Int, tens: Int, sign: Int) {
+  spec end = plain(digits, tens, sign).size
+  spec count = -grammar.places(spelled) - tens
+
+  require digits > 0, tens <= 0, 0 <= sign <= 1, end <= spelled.size
+  require spelled[..end] == plain(digits, tens, sign), end == spelled.size or spelled[end] == 'e'
+
+  claim grammar.has_digits(spelled), grammar.digits_end(spelled) == end
+  claim grammar.is_tidy(spelled), grammar.sign(spelled) == sign
+  claim count >= 0, grammar.digits(spelled) * pow10(count) == digits
+  claim every at in 0..end { spelled[at] < 128 }
+
+  middle = point(first_place(digits, tens), sign)
+  last = min(tens + zeros(digits), 0)
+  prove end == plain_size(middle, last)
+  prove every at in 0..end { spelled[at] == plain_byte(digits, tens, sign, at) }
+  prove spelled[0] == plain_byte(digits, tens, sign, 0),
+    spelled[sign] == plain_byte(digits, tens, sign, sign)
+  prove grammar.sign(spelled) == sign
+  prove grammar.has_form(spelled, middle, end)
+  grammar.reads_form(spelled, middle, end)
+  prove count == last - tens
+  spells_a_prefix(spelled, digits, tens, sign, end)
+  prove grammar.digits(spelled) == dropped(digits, count)
+  drops_zeros(digits, count)
+  drops_all(digits, middle - sign - 1 - tens)
+}
+
+// Each prefix of the text spells the number's digits down to some place.
+proof fn spells_a_prefix(spelled: [u8], digits: Int, tens: Int, sign: Int, end: Int) {
+  spec middle = point(first_place(digits, tens), sign)
+
+  require digits > 0,
+    tens <= 0,
+    0 <= sign <= end <= spelled.size,
+    sign <= 1,
+    end <= middle + 1 - tens
+  require every at in 0..end { spelled[at] == plain_byte(digits, tens, sign, at) }
+  decreases end
+
+  claim number_in(spelled[..end]) == dropped(digits, place_at(end - 1, middle) - tens)
+
+  if end > 0 {
+    prove spelled[end - 1] == plain_byte(digits, tens, sign, end - 1)
+    grammar.one_more_byte(spelled, end - 1)
+  }
+
+  if end == sign {
+    drops_all(digits, middle - sign - tens)
+  } else {
+    spells_a_prefix(spelled, digits, tens, sign, end - 1)
+    index = place_at(end - 1, middle) - tens
+    prove dropped(digits, index + 1) == dropped(digits, index) / 10
+  }
+}
+
+pub proof fn drops_last_first(n: Int, count: Int) {
+  require count > 0
+  decreases count
+  claim dropped(n, count) == dropped(n / 10, count - 1)
+
+  if count > 1 { drops_last_first(n, count - 1) }
+}
+
+pub proof fn drops_all(n: Int, count: Int) {
+  require n >= 0, count >= 0
+  decreases count
+  claim if count >= length(n) { dropped(n, count) == 0 }
+  claim if n > 0 and count == length(n) - 1 { 1 <= dropped(n, count) <= 9 }
+
+  if count > 0 {
+    drops_last_first(n, count)
+    drops_all(n / 10, count - 1)
+    if n < 10 {
+      prove every k in 0..count { dropped(0, k) == 0 }
+    }
+  }
+}
+
+proof fn drops_zeros(n: Int, count: Int) {
+  require n > 0, 0 <= count <= zeros(n)
+  decreases count
+  claim dropped(n, count) * pow10(count) == n, count < zeros(n) or dropped(n, count) % 10 != 0
+
+  if count > 0 {
+    drops_last_first(n, count)
+    drops_zeros(n / 10, count - 1)
+    prove pow10(count) == 10 * pow10(count - 1)
+  }
+}
+
+// The zeros end at the first digit that isn't one.
+pub proof fn counts_zeros(n: Int, count: Int) {
+  require n >= 0, count >= 0, digit(n, count) != 0, every k in 0..count { digit(n, k) == 0 }
+  decreases count
+  claim zeros(n) == count
+
+  if count > 0 {
+    prove digit(n, 0) == 0
+    drops_last_first(n, count)
+    prove every k in 0..count - 1 { digit(n / 10, k) == 0 } by {
+      drops_last_first(n, k + 1)
+      prove digit(n, k + 1) == 0
+    }
+
+    counts_zeros(n / 10, count - 1)
+  }
+}
