@@ -142,7 +142,9 @@ simd fn write_any(bits: u64, edit out: [u8]) -> TextSize {
     return write_word(if is_negative { "-0" } else { "0" }, edit out)
   }
 
-  layout.write(digits.shortest(binary.unpack(magnitude)), Int(is_negative), edit out)
+  number = digits.shortest(binary.unpack(magnitude))
+  proof layout.is_in_range(number, magnitude)
+  layout.write(number, Int(is_negative), edit out)
 }
 
 inline fn write_word(word: Str, edit out: [u8]) -> Size {

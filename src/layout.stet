@@ -3,9 +3,14 @@
 // The digits go into a vector, one in each lane. A template then moves them to their places among
 // the sign, the point and any leading zeros, and the result is blended into the buffer.
 
+part proofs/layout
+
 import masks
 import ./binary { Sign }
+import ./brevity
 import ./digits { Digits, Leading }
+import ./rounding
+import ./spelling
 
 // The size of the longest text, such as -2.2250738585072014e-308.
 pub const room = 24
@@ -110,50 +115,108 @@ fn suffix(place: Int) -> Suffix {
 // values.
 pub inline fn write(number: Digits, sign: Sign, edit out: [u8]) -> TextSize {
   require out.size >= room
+  proved require number.is_valid(), min_place <= number.place() <= max_place
+  claim never panics
+  claim out[..result] == spelling.text(number.value(), number.exponent - 1, sign)
   claim out[result..] == (old out)[result..]
 
+  proof has_its_length(number)
   place = number.place()
   is_plain = min_plain_place <= place <= max_plain_place
   exponent = number.exponent - if is_plain { 0 } else { place }
   size = write_plain(Digits { ..number, exponent }, sign, edit out)
   if is_plain { return size }
+  proof suffix_is_right(place)
   size + write_suffix(suffixes[place - min_place], edit out[size..])
 }
 
 // Does the same for a number that takes no exponent, as in 1.3, 1200 or 0.0025.
 pub inline fn write_plain(number: Digits, sign: Sign, edit out: [u8]) -> TextSize {
   require out.size >= room, min_plain_exponent <= number.exponent <= max_plain_exponent
+  proved require number.is_valid(), min_plain_place <= number.place() <= max_plain_place
+  claim never panics
+  claim out[..result] == spelling.plain(number.value(), number.exponent - 1, sign)
   claim out[result..] == (old out)[result..]
+  claim number.place() < 0 or result <= 19
 
   form = templates[template_index(number.exponent, sign, number.is_short())]
   var row = spread(number.leading)
   nonzero = u32(masks.bitmask_x16(k => i8.wrap(row[k]) > i8('0')))
   size = Int(form.sizes[(2 * nonzero + u32(number.has_last)).trailing_zeros()])
+  spec digits = row
+  proof {
+    has_its_length(number)
+    template_is_right(number.place(), sign, number.is_short())
+    finds_the_zeros(number, row, nonzero)
+    prove size == spelling.plain(number.value(), number.exponent - 1, sign).size
+  }
 
   // These are the text's bytes 0 to 15, and 8 to 23. Where they overlap, `back` is stored last.
   var front = [u8(0); 16], back = [u8(0); 16]
   for k in 0..16 { front[k] = fill(form.text[k], row) }
   row[shared_lane] = number.last | '0'
   for k in 0..16 { back[k] = fill(form.text[k + 8], row) }
-
-  // All 24 bytes are stored, but those after the text get the values that they had.
-  for k in 0..16 { front[k] = blend(front[k], out[k], cover[room - size + k]) }
-  for k in 0..16 {
-    back[k] = blend(back[k], out[k + 8], cover[room - size + k + 8])
+  prove every at in 0..size {
+    (if at < 8 { front[at] } else { back[at - 8] })
+      == spelling.plain_byte(number.value(), number.exponent - 1, sign, at)
+  } by {
+    fills_the_byte(number, sign, at, form.text[at], digits, if at < 8 { digits } else { row })
   }
 
-  for k in 0..16 { out[k] = front[k] }
-  for k in 0..16 { out[k + 8] = back[k] }
+  store(front, back, size, edit out)
   size
+}
+
+// All 24 bytes are stored, but those after the text get the values that they had.
+inline fn store(front: [u8; 16], back: [u8; 16], size: TextSize, edit out: [u8]) {
+  require out.size >= room
+  claim every at in 0..size {
+    out[at] == if at < 8 { front[at] } else { back[at - 8] }
+  }
+
+  claim out[size..] == (old out)[size..]
+
+  prove every at in 0..2 * room {
+    cover[at] == if at < room { 0xff } else { 0 }
+  }
+
+  var low = [u8(0); 16], high = [u8(0); 16]
+  for k in 0..16 { low[k] = blend(front[k], out[k], cover[room - size + k]) }
+  for k in 0..16 {
+    high[k] = blend(back[k], out[k + 8], cover[room - size + k + 8])
+  }
+
+  prove every k in 0..16 {
+    low[k] == if k < size { front[k] } else { out[k] }
+  }
+
+  prove every k in 0..16 {
+    high[k] == if k + 8 < size { back[k] } else { out[k + 8] }
+  }
+
+  for k in 0..16 { out[k] = low[k] }
+  for k in 0..16 { out[k + 8] = high[k] }
+  prove every at in 0..room {
+    out[at] == if at < 8 { low[at] } else { high[at - 8] }
+  }
 }
 
 // Returns a template's character, or the digit that its mark stands for.
 inline fn fill(byte: u8, row: [u8; 16]) -> u8 { min(byte, row[Int(byte & 15)]) }
 
-inline fn blend(new: u8, before: u8, mask: u8) -> u8 { before ^ ((before ^ new) & mask) }
+inline fn blend(new: u8, before: u8, mask: u8) -> u8 {
+  claim mask != 0xff or result == new, mask != 0 or result == before
+
+  before ^ ((before ^ new) & mask)
+}
 
 // Three pairs of bytes cover any suffix.
 inline fn write_suffix(ending: Suffix, edit out: [u8]) -> Size {
+  proved require out.size >= ending.size
+  claim result == ending.size,
+    out[..result] == ending.text[..result],
+    out[result..] == (old out)[result..]
+
   size = Int(ending.size)
   out.store_le16(0, ending.text.load_le16(0))
   out.store_le16(size >> 1, ending.text.load_le16(size >> 1))
@@ -163,6 +226,8 @@ inline fn write_suffix(ending: Suffix, edit out: [u8]) -> Size {
 
 // Returns a number's 16 digits in ASCII, with the last in lane 0. No division waits for another.
 inline fn spread(n: Leading) -> [u8; 16] {
+  claim is_spread(result, n)
+
   twelve = n / 10_000
   eight = n / 100_000_000
   four = n / 1_000_000_000_000
@@ -175,5 +240,18 @@ inline fn spread(n: Leading) -> [u8; 16] {
 
   var row = [u8(0); 16]
   for k in 0..4 { row.store_le32(4 * k, groups[k]) }
+  proof {
+    quad_is_right(n, 0)
+    quad_is_right(n, 4)
+    quad_is_right(n, 8)
+    quad_is_right(n, 12)
+    drops_four(n, 0)
+    drops_four(n, 4)
+    drops_four(n, 8)
+    prove twelve == spelling.dropped(n, 4),
+      eight == spelling.dropped(n, 8),
+      four == spelling.dropped(n, 12)
+  }
+
   row
 }

@@ -360,3 +360,11 @@ pub proof fn shortest_rounds(digits: Int, tens: Int, bits: Int) {
     rounding.rounds_with_zeros(digits / 10, tens + 1, bits, 1)
   }
 }
+
+pub proof fn length_is_right(n: Int) {
+  require n > 0
+  decreases n
+  claim pow10(length(n) - 1) <= n < pow10(length(n))
+
+  if n >= 10 { length_is_right(n / 10) }
+}
