@@ -6,6 +6,30 @@ part proofs/spelling
 import ./brevity { length }
 import ./grammar { number_in }
 
+// Whether this is the text of the double with these bits. For a number, it's the shortest decimal,
+// spelled in the usual way.
+pub spec fn is_text_of(written: [u8], bits: u64) -> Bool {
+  opaque
+
+  magnitude = bits % (1 << 63)
+  sign = bits / (1 << 63)
+  if magnitude > 0x7ff << 52 { return written == "nan" }
+  if magnitude == 0x7ff << 52 {
+    return written == if sign == 1 { "-inf" } else { "inf" }
+  }
+
+  if magnitude == 0 {
+    return written == if sign == 1 { "-0" } else { "0" }
+  }
+
+  digits = grammar.digits(written)
+  tens = grammar.tens(written)
+  grammar.rounds_to(written, bits)
+    and grammar.is_tidy(written)
+    and brevity.is_shortest(digits, tens, magnitude)
+    and written == text(digits, tens, sign)
+}
+
 // The text of (-1)^sign * digits * 10^tens.
 pub spec fn text(digits: Int, tens: Int, sign: Int) -> [u8] {
   place = first_place(digits, tens)

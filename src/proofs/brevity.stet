@@ -259,7 +259,7 @@ proof fn length_grows(low: Int, high: Int) {
   if low >= 10 { length_grows(low / 10, high / 10) }
 }
 
-proof fn ends_in_zero(digits: Int, zeros: Int) {
+pub proof fn ends_in_zero(digits: Int, zeros: Int) {
   require digits >= 0, zeros > 0
   claim digits * pow10(zeros) % 10 == 0, digits * pow10(zeros) >= 10 * digits
 
@@ -351,7 +351,7 @@ pub proof fn stays_shortest(digits: Int, tens: Int, bits: Int, zeros: Int) {
 pub proof fn shortest_rounds(digits: Int, tens: Int, bits: Int) {
   require is_shortest(digits, tens, bits)
   decreases max(digits, 0)
-  claim rounds_to(digits, tens, bits)
+  claim digits > 0, rounds_to(digits, tens, bits)
 
   unfold is_shortest(digits, tens, bits)
   if digits > 0 and digits % 10 == 0 {
@@ -367,4 +367,40 @@ pub proof fn length_is_right(n: Int) {
   claim pow10(length(n) - 1) <= n < pow10(length(n))
 
   if n >= 10 { length_is_right(n / 10) }
+}
+
+// Two shortest decimals that don't end in zeros are the same.
+pub proof fn is_unique(digits: Int, tens: Int, other: Int, other_tens: Int, bits: Int) {
+  require is_shortest(digits, tens, bits), is_shortest(other, other_tens, bits)
+  require digits % 10 != 0, other % 10 != 0, tens <= other_tens
+  claim digits == other, tens == other_tens
+
+  unfold is_shortest(digits, tens, bits)
+  unfold is_shortest(other, other_tens, bits)
+  prove beats(digits, tens, Rival { digits: other, tens: other_tens }, bits)
+  prove beats(other, other_tens, Rival { digits, tens }, bits)
+  unfold beats(digits, tens, Rival { digits: other, tens: other_tens }, bits)
+  unfold beats(other, other_tens, Rival { digits, tens }, bits)
+  theirs = other * pow10(other_tens - tens)
+  if tens < other_tens { ends_in_zero(other, other_tens - tens) }
+  if theirs != digits {
+    // They're both even and equally close, so an odd one between them is closer.
+    twice = 2 * units(bits)
+    prove digits % 2 == 0, theirs % 2 == 0, compare(digits + theirs, tens, twice, -1074) == 0
+    between = if digits < theirs { digits + 1 } else { digits - 1 }
+    rounding.rounds_with_zeros(other, other_tens, bits, other_tens - tens)
+    rounding.rounds_between(min(digits, theirs), between, max(digits, theirs), tens, bits)
+    prove between / 10 == digits / 10
+    prove length(between) == length(digits)
+    prove beats(digits, tens, Rival { digits: between, tens }, bits)
+    unfold beats(digits, tens, Rival { digits: between, tens }, bits)
+    rounding.compare_grows(
+      digits + min(between, theirs),
+      digits + max(between, theirs),
+      tens,
+      twice,
+      twice,
+      -1074,
+    )
+  }
 }

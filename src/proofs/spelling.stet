@@ -3,7 +3,101 @@
 part of spelling
 
 // The printer's digits are always padded to 16 or 17.
-pub proof fn reads_back(digits: Int, tens: Int, sign: Int) {
+pub proof fn spells_the_shortest(digits: Int, tens: Int, bits: u64) {
+  spec magnitude = bits % (1 << 63)
+  spec spelled = text(digits, tens, bits / (1 << 63))
+
+  require 16 <= length(digits) <= 17, -324 <= first_place(digits, tens) <= 308
+  require 0 < magnitude < 0x7ff << 52, brevity.is_shortest(digits, tens, magnitude)
+
+  claim is_text_of(spelled, bits), every byte in spelled { byte < 128 }
+
+  unfold is_text_of(spelled, bits)
+  reads_back(digits, tens, bits / (1 << 63))
+  brevity.stays_shortest(
+    grammar.digits(spelled),
+    grammar.tens(spelled),
+    magnitude,
+    grammar.tens(spelled) - tens,
+  )
+  brevity.shortest_rounds(grammar.digits(spelled), grammar.tens(spelled), magnitude)
+  have_one_text(
+    digits,
+    tens,
+    grammar.digits(spelled),
+    grammar.tens(spelled),
+    magnitude,
+    bits / (1 << 63),
+  )
+}
+
+// A double has only one text.
+pub proof fn is_unique(one: [u8], other: [u8], bits: u64) {
+  require is_text_of(one, bits), is_text_of(other, bits)
+  claim one == other
+
+  unfold is_text_of(one, bits)
+  unfold is_text_of(other, bits)
+  magnitude = bits % (1 << 63)
+  if 0 < magnitude < 0x7ff << 52 {
+    have_one_text(
+      grammar.digits(one),
+      grammar.tens(one),
+      grammar.digits(other),
+      grammar.tens(other),
+      magnitude,
+      bits / (1 << 63),
+    )
+  }
+}
+
+proof fn have_one_text(digits: Int, tens: Int, other: Int, other_tens: Int, bits: Int, sign: Int) {
+  require brevity.is_shortest(digits, tens, bits), brevity.is_shortest(other, other_tens, bits)
+  decreases max(digits, 0) + max(other, 0)
+  claim text(digits, tens, sign) == text(other, other_tens, sign)
+
+  brevity.shortest_rounds(digits, tens, bits)
+  brevity.shortest_rounds(other, other_tens, bits)
+  if digits % 10 == 0 {
+    unfold brevity.is_shortest(digits, tens, bits)
+    ignores_a_zero(digits, tens, sign)
+    have_one_text(digits / 10, tens + 1, other, other_tens, bits, sign)
+  } else if other % 10 == 0 {
+    unfold brevity.is_shortest(other, other_tens, bits)
+    ignores_a_zero(other, other_tens, sign)
+    have_one_text(digits, tens, other / 10, other_tens + 1, bits, sign)
+  } else if tens <= other_tens {
+    brevity.is_unique(digits, tens, other, other_tens, bits)
+  } else {
+    brevity.is_unique(other, other_tens, digits, tens, bits)
+  }
+}
+
+proof fn ignores_a_zero(digits: Int, tens: Int, sign: Int) {
+  require digits > 0, digits % 10 == 0
+  claim text(digits, tens, sign) == text(digits / 10, tens + 1, sign)
+
+  prove first_place(digits, tens) == first_place(digits / 10, tens + 1)
+
+  plain_ignores_a_zero(digits, tens, sign)
+  plain_ignores_a_zero(digits, tens - first_place(digits, tens), sign)
+}
+
+proof fn plain_ignores_a_zero(digits: Int, tens: Int, sign: Int) {
+  require digits > 0, digits % 10 == 0
+  claim plain(digits, tens, sign) == plain(digits / 10, tens + 1, sign)
+
+  prove first_place(digits, tens) == first_place(digits / 10, tens + 1),
+    zeros(digits) == zeros(digits / 10) + 1
+  prove every at in 0..plain(digits, tens, sign).size {
+    plain_byte(digits, tens, sign, at) == plain_byte(digits / 10, tens + 1, sign, at)
+  } by {
+    index = place_at(at, point(first_place(digits, tens), sign)) - tens
+    if index > 0 { drops_last_first(digits, index) }
+  }
+}
+
+proof fn reads_back(digits: Int, tens: Int, sign: Int) {
   spec spelled = text(digits, tens, sign)
   spec dropped_zeros = grammar.tens(spelled) - tens
 
