@@ -10,6 +10,7 @@ import ./src/grammar
 import ./src/layout { TextSize }
 import ./src/nearest
 import ./src/rounding
+import ./src/spelling { is_text_of }
 import ./src/syntax
 
 // The size of the longest text, such as -2.2250738585072014e-308.
@@ -29,9 +30,19 @@ pub type NotANumber = syntax.NotANumber
 pub fn write(value: F64, edit buffer: [u8]) -> Size fails BufferTooSmall {
   claim never allocates
   claim terminates
+  claim never panics
+
+  // The buffer gets the value's whole text and nothing else, or is left alone.
+  claim if succeeds { is_text_of(buffer[..result], value.bits()) }
   claim if succeeds { buffer[result..] == (old buffer)[result..] } else { buffer == old buffer }
 
+  // It only fails if that text doesn't fit, and then says how long it is.
   claim if buffer.size >= max_size { succeeds }
+  claim if fails problem {
+    problem.needed > buffer.size and is_size_of(problem.needed, value)
+  }
+
+  // This also tries the processor's division, which the proof of the round trip takes as given.
   tested claim if succeeds and not value.is_nan() { reads_as(buffer[..result], value) }
 
   if buffer.size >= max_size { return write_with_room(value, edit buffer) }
@@ -40,9 +51,18 @@ pub fn write(value: F64, edit buffer: [u8]) -> Size fails BufferTooSmall {
 
 // Returns what `write` would write, as a new Text.
 pub fn to_text(value: F64) -> Text {
+  claim terminates
+  claim never panics
+  claim is_text_of(result, value.bits())
+
   var buffer = [u8(0); max_size]
   size = write(value, edit buffer) catch _ { never }
-  buffer[..size].utf8() else panic("a number's text is ASCII")
+  proof {
+    spelling.is_ascii(buffer[..size], value.bits())
+    utf8_ascii(buffer[..size])
+  }
+
+  buffer[..size].utf8() else never
 }
 
 // Returns the double that's nearest to a decimal of any length, and gives a tie to the even one. A
@@ -65,6 +85,27 @@ pub fn parse(text: [u8]) -> F64 fails NotANumber {
   claim if succeeds and rounding.division_is_correct() { grammar.reads_as(text, result) }
 
   glance.read_plain(text) else parse_any(text)
+}
+
+// What's saved comes back bit for bit. A NaN comes back as a NaN, and those all count as identical.
+pub proof fn reads_back(value: F64, text: [u8]) {
+  require is_text_of(text, value.bits())
+  claim parse(text) succeeds
+  claim if rounding.division_is_correct() { identical(parse(text), value) }
+
+  unfold is_text_of(text, value.bits())
+  prove grammar.is_number(text)
+  if value.is_finite() and parse(text) returns read and rounding.division_is_correct() {
+    prove grammar.rounds_to(text, value.bits())
+    grammar.has_one_reading(text, read.bits(), value.bits())
+  }
+}
+
+// A value has only one text, and it has this size.
+spec fn is_size_of(size: Int, value: F64) -> Bool {
+  every text: List<u8> {
+    if is_text_of(text, value.bits()) { text.size == size }
+  }
 }
 
 // This is `simd` so that it isn't inlined into the caller's loop.
@@ -102,8 +143,20 @@ fn parse_word(word: [u8]) -> u64? {
 }
 
 fn write_if_fits(value: F64, edit buffer: [u8]) -> Size fails BufferTooSmall {
+  claim if succeeds { is_text_of(buffer[..result], value.bits()) }
+  claim if succeeds { buffer[result..] == (old buffer)[result..] } else { buffer == old buffer }
+  claim if fails problem {
+    problem.needed > buffer.size and is_size_of(problem.needed, value)
+  }
+
   var scratch = [u8(0); max_size]
   size = write_with_room(value, edit scratch)
+  prove every text: List<u8> {
+    if is_text_of(text, value.bits()) { text == scratch[..size] }
+  } by {
+    spelling.is_unique(text, scratch[..size], value.bits())
+  }
+
   if size > buffer.size { fail BufferTooSmall { needed: size } }
   buffer[..size].copy_from(scratch[..size])
   size
@@ -111,6 +164,9 @@ fn write_if_fits(value: F64, edit buffer: [u8]) -> Size fails BufferTooSmall {
 
 inline fn write_with_room(value: F64, edit out: [u8]) -> Size {
   require out.size >= layout.room
+  claim result <= max_size,
+    is_text_of(out[..result], value.bits()),
+    out[result..] == (old out)[result..]
 
   bits = value.bits()
   binade = everyday.find_binade(bits) else return write_any(bits, edit out)
@@ -122,14 +178,16 @@ inline fn write_with_room(value: F64, edit out: [u8]) -> Size {
 simd fn write_everyday(bits: u64, binade: Binade, edit out: [u8]) -> TextSize {
   require out.size >= layout.room
   proved require everyday.find_binade(bits) == binade
-  claim out[result..] == (old out)[result..]
+  claim is_text_of(out[..result], bits), out[result..] == (old out)[result..]
 
-  layout.write_plain(everyday.shortest(bits, binade), Int(bits >> 63), edit out)
+  number = everyday.shortest(bits, binade)
+  proof layout.spells(number, bits)
+  layout.write_plain(number, Int(bits >> 63), edit out)
 }
 
 simd fn write_any(bits: u64, edit out: [u8]) -> TextSize {
   require out.size >= layout.room
-  claim out[result..] == (old out)[result..]
+  claim is_text_of(out[..result], bits), out[result..] == (old out)[result..]
 
   magnitude = bits & ~sign_bit
   is_negative = bits >= sign_bit
@@ -143,7 +201,7 @@ simd fn write_any(bits: u64, edit out: [u8]) -> TextSize {
   }
 
   number = digits.shortest(binary.unpack(magnitude))
-  proof layout.is_in_range(number, magnitude)
+  proof layout.spells(number, bits)
   layout.write(number, Int(is_negative), edit out)
 }
 

@@ -139,3 +139,29 @@ pub proof fn number_is_bounded(text: [u8]) {
 
   if text.size > 0 { number_is_bounded(text[..text.size - 1]) }
 }
+
+// A decimal has no spaces, separators or units.
+pub proof fn has_no_other_bytes(text: [u8]) {
+  require is_decimal(text)
+  claim every at in 0..text.size {
+    is_digit(text[at]) or text[at] is '+' | '-' | '.' | 'e' | 'E'
+  }
+
+  skips_only_digits(text, after_sign(text, 0))
+  if point(text) < digits_end(text) { skips_only_digits(text, point(text) + 1) }
+  if digits_end(text) < text.size {
+    skips_only_digits(text, after_sign(text, digits_end(text) + 1))
+  }
+}
+
+pub proof fn has_one_reading(text: [u8], one: u64, other: u64) {
+  require rounds_to(text, one), rounds_to(text, other)
+  claim one == other
+
+  rounding.rounding_is_unique(
+    digits(text),
+    tens(text),
+    one - sign(text) * (1 << 63),
+    other - sign(text) * (1 << 63),
+  )
+}

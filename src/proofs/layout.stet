@@ -3,15 +3,33 @@
 
 part of layout
 
-pub proof fn has_its_length(number: Digits) {
+proof fn has_its_length(number: Digits) {
   require number.is_valid()
   claim brevity.length(number.value()) == 17 - Int(number.is_short())
 
   unfold brevity.length(number.value()) 17
 }
 
+// What's written for a double's shortest digits is its text.
+pub proof fn spells(number: Digits, bits: u64) {
+  spec magnitude = bits % binary.sign_bit
+
+  require number.is_shortest_for(magnitude), 0 < magnitude < binary.infinity_bits
+
+  claim min_place <= number.place() <= max_place
+  claim spelling.first_place(number.value(), number.exponent - 1) == number.place()
+  claim spelling.is_text_of(
+    spelling.text(number.value(), number.exponent - 1, bits / binary.sign_bit),
+    bits,
+  )
+
+  has_its_length(number)
+  is_in_range(number, magnitude)
+  spelling.spells_the_shortest(number.value(), number.exponent - 1, bits)
+}
+
 // A decimal that rounds to a finite double other than zero has a suffix in the table.
-pub proof fn is_in_range(number: Digits, magnitude: Int) {
+proof fn is_in_range(number: Digits, magnitude: Int) {
   require number.is_shortest_for(magnitude), 0 < magnitude < binary.infinity_bits
   claim min_place <= number.place() <= max_place
 

@@ -10,7 +10,7 @@ pub proof fn spells_the_shortest(digits: Int, tens: Int, bits: u64) {
   require 16 <= length(digits) <= 17, -324 <= first_place(digits, tens) <= 308
   require 0 < magnitude < 0x7ff << 52, brevity.is_shortest(digits, tens, magnitude)
 
-  claim is_text_of(spelled, bits), every byte in spelled { byte < 128 }
+  claim is_text_of(spelled, bits)
 
   unfold is_text_of(spelled, bits)
   reads_back(digits, tens, bits / (1 << 63))
@@ -29,6 +29,14 @@ pub proof fn spells_the_shortest(digits: Int, tens: Int, bits: u64) {
     magnitude,
     bits / (1 << 63),
   )
+}
+
+pub proof fn is_ascii(written: [u8], bits: u64) {
+  require is_text_of(written, bits)
+  claim every byte in written { byte < 128 }
+
+  unfold is_text_of(written, bits)
+  if 0 < bits % (1 << 63) < 0x7ff << 52 { grammar.has_no_other_bytes(written) }
 }
 
 // A double has only one text.
@@ -105,7 +113,6 @@ proof fn reads_back(digits: Int, tens: Int, sign: Int) {
 
   claim grammar.is_decimal(spelled), grammar.is_tidy(spelled), grammar.sign(spelled) == sign
   claim dropped_zeros >= 0, grammar.digits(spelled) * pow10(dropped_zeros) == digits
-  claim every byte in spelled { byte < 128 }
 
   place = first_place(digits, tens)
   if -4 <= place <= 15 {
@@ -138,7 +145,6 @@ pub proof fn suffix_is_right(place: Int) {
 proof fn suffix_reads_back(spelled: [u8], start: Int, place: Int) {
   require 0 <= start <= spelled.size, is_suffix(spelled[start..], place)
   claim grammar.exponent_fault(spelled, start) is none, grammar.exponent_at(spelled, start) == place
-  claim every at in start..spelled.size { spelled[at] < 128 }
 
   first = start + if place < 0 { 2 } else { 1 }
   prove every at in first..spelled.size { grammar.is_digit(spelled[start..][at - start]) }
@@ -156,7 +162,6 @@ proof fn plain_reads_back(spelled: [u8], digits: Int, tens: Int, sign: Int) {
   claim grammar.has_digits(spelled), grammar.digits_end(spelled) == end
   claim grammar.is_tidy(spelled), grammar.sign(spelled) == sign
   claim count >= 0, grammar.digits(spelled) * pow10(count) == digits
-  claim every at in 0..end { spelled[at] < 128 }
 
   middle = point(first_place(digits, tens), sign)
   last = min(tens + zeros(digits), 0)
