@@ -2,6 +2,7 @@
 
 pub module
 
+import cost
 import ./src/binary { infinity_bits, sign_bit }
 import ./src/digits
 import ./src/everyday { Binade }
@@ -84,6 +85,10 @@ pub fn parse(text: [u8]) -> F64 fails NotANumber {
   // A decimal reads as the nearest double, and a tie goes to the even one.
   claim if succeeds and rounding.division_is_correct() { grammar.reads_as(text, result) }
 
+  // It only allocates for a decimal that's very near a tie, or beyond either end of a double's
+  // range.
+  claim grammar.is_hard(text) or cost.memory() == 0
+
   glance.read_plain(text) else parse_any(text)
 }
 
@@ -118,6 +123,7 @@ inline fn parse_plainly(text: [u8]) -> F64 fails NotANumber {
   claim succeeds == grammar.is_number(text)
   claim if fails problem { grammar.fault(text) == problem.offset }
   claim if succeeds and rounding.division_is_correct() { grammar.reads_as(text, result) }
+  claim grammar.is_hard(text) or cost.memory() == 0
 
   (is_negative, start) = syntax.scan_sign(text, 0)
   sign = u64(is_negative) << 63
@@ -125,6 +131,7 @@ inline fn parse_plainly(text: [u8]) -> F64 fails NotANumber {
     return F64.from_bits(sign | (parse_word(text[start..]) else fail problem))
   }
 
+  proof nearest.limit_keeps_it_hard(text)
   magnitude = nearest.round(numeral)
   proof nearest.completes(text, numeral.value(), numeral.exponent, magnitude, sign | magnitude)
   F64.from_bits(sign | magnitude)

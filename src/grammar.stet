@@ -104,6 +104,10 @@ pub spec fn reads_as(text: [u8], value: F64) -> Bool {
   if is_nan(text) { value.is_nan() } else { value.bits() == sign(text) * (1 << 63) + (0x7ff << 52) }
 }
 
+pub spec fn is_hard(text: [u8]) -> Bool {
+  is_decimal(text) and rounding.is_hard(digits(text), tens(text))
+}
+
 // A check of these definitions on known texts.
 claim is_decimal("-.5"), is_decimal("+2."), sign("-0") == 1, sign("+1") == 0
 claim digits("-06.020E+23") == 6020, tens("-06.020E+23") == 20, tens("1e-07") == -7

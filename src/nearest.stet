@@ -3,13 +3,14 @@
 // One multiplication by a scaled power nearly always decides it, as in the Eisel-Lemire method. Big
 // numbers are only used when that lands too near halfway between two doubles.
 
-part proofs/nearest
+part proofs/allocation, proofs/nearest
 
 import big { Nat }
+import cost
 import ./binary { fraction_bits, infinity_bits, max_exponent, min_exponent }
 import ./grammar { are_digits, number_in }
 import ./powers { Power, floor_log2_pow10 }
-import ./rounding { compare, rounds_to }
+import ./rounding { compare, is_hard, rounds_to }
 import ./syntax { Numeral }
 
 // A number whose first digit is outside these places rounds to zero or to infinity.
@@ -30,6 +31,7 @@ const exact_powers: List<F64> = List.filled_by(23, n => F64(5.pow(n)) * F64(1 <<
 pub inline fn round(numeral: Numeral) -> u64 {
   proved require numeral.is_valid()
   claim if rounding.division_is_correct() { rounds_to(numeral.value(), numeral.exponent, result) }
+  claim is_hard(numeral.value(), numeral.exponent) or cost.memory() == 0
 
   if numeral.size() > word_digits { return round_long(numeral) }
   proof fits_in_a_word(numeral, 0)
@@ -41,18 +43,32 @@ pub inline fn round(numeral: Numeral) -> u64 {
     return (F64(Int(numeral.low_bits)) / exact_powers[-numeral.exponent]).bits()
   }
 
-  estimate(numeral.low_bits, numeral.exponent) else round_exactly(numeral)
+  round_word(numeral)
+}
+
+// Rounds a number whose digits fit in a word.
+inline fn round_word(numeral: Numeral) -> u64 {
+  proved require numeral.is_valid(),
+    numeral.low_bits == numeral.value(),
+    numeral.value() < pow10(word_digits)
+  claim rounds_to(numeral.value(), numeral.exponent, result)
+  claim is_hard(numeral.value(), numeral.exponent) or cost.memory() == 0
+
+  if estimate(numeral.low_bits, numeral.exponent) is some(bits) { return bits }
+  proof word_is_hard(numeral.value(), numeral.exponent)
+  round_exactly(numeral)
 }
 
 fn round_long(numeral: Numeral) -> u64 {
   proved require numeral.is_valid()
   claim rounds_to(numeral.value(), numeral.exponent, result)
+  claim is_hard(numeral.value(), numeral.exponent) or cost.memory() == 0
 
   first = numeral.leading_zeros()
   dropped = numeral.size() - first - word_digits
   if dropped <= 0 {
     proof fits_in_a_word(numeral, first)
-    return estimate(numeral.low_bits, numeral.exponent) else round_exactly(numeral)
+    return round_word(numeral)
   }
 
   spec all = numeral.digits()
@@ -87,16 +103,31 @@ fn round_long(numeral: Numeral) -> u64 {
     return bits
   }
 
+  proof {
+    grammar.splits_at(all, first + word_digits)
+    grammar.size_of_number(all[..first + word_digits], first)
+    if estimate(leading, tens) is some(low) and estimate(leading + 1, tens) is some(high) {
+      prove not rounds_to(leading + 1, tens, low) by {
+        if rounds_to(leading + 1, tens, low) {
+          rounding.rounding_is_unique(leading + 1, tens, low, high)
+        }
+      }
+    }
+
+    long_number_is_hard(numeral.value(), leading, tens, dropped)
+  }
+
   round_exactly(numeral)
 }
 
 // Returns the bits of the double nearest to digits * 10^tens, or none if it can't be sure of them.
 pub inline fn estimate(digits: u64, tens: Int) -> u64? {
   claim never panics
-  claim if result is some(bits) { rounds_to(digits, tens, bits) }
+  claim if result is some(bits) { rounds_to(digits, tens, bits) } else { is_doubtful(digits, tens) }
 
   proof if digits == 0 { rounding.underflows(0, tens, 0) }
   if digits == 0 { return 0 }
+  proof if tens < powers.min_power { is_below_the_table(digits, tens) }
   power = try Power.of(tens)
   zeros = digits.leading_zeros()
   product = powers.scaled(power).times(digits <<% zeros)
@@ -112,12 +143,17 @@ pub inline fn estimate(digits: u64, tens: Int) -> u64? {
   proof if exponent > max_exponent { rounding.rounds_to_infinity(digits, tens, exponent) }
   if exponent > max_exponent { return infinity_bits }
   extra_bits = exponent - twos
+  proof if extra_bits > 63 {
+    is_below_every_double(digits, tens, product.value() + (1 << 64), twos)
+  }
+
   if extra_bits > 63 { return none }
 
   // The table rounds down, so the true product is larger by less than one in its middle word. That
   // only matters if this one is halfway between two doubles, or just short of it.
   half = u64(1) << (extra_bits - 1)
   extra = product.high & (2 * half - 1)
+  proof finds_the_tie(digits, tens, product, twos, exponent)
   if product.middle == 0 and extra == half { return none }
   if product.middle == u64.max_value() and extra == half - 1 { return none }
   significand = (product.high >> extra_bits) + u64(extra >= half)

@@ -41,6 +41,31 @@ pub spec fn rounds_to(digits: Int, tens: Int, bits: Int) -> Bool {
     and (bits == 0x7ff << 52 or compare_halfway(digits, tens, bits) <= -margin)
 }
 
+// Whether a tie between two doubles is within two parts in 10^places of a decimal.
+pub spec fn is_near_a_tie(digits: Int, tens: Int, places: Int) -> Bool {
+  opaque
+
+  any bits: u64 {
+    bits < 0x7ff << 52 and is_near_halfway(digits, tens, places, bits)
+  }
+}
+
+pub spec fn is_near_halfway(digits: Int, tens: Int, places: Int, bits: Int) -> Bool {
+  compare_halfway(digits * (pow10(places) - 2), tens - places, bits) <= 0
+    and compare_halfway(digits * (pow10(places) + 2), tens - places, bits) >= 0
+}
+
+// Whether a decimal is one of those that the reader may need big numbers for: very near a tie, less
+// than twice the smallest double, or too large for any.
+pub spec fn is_hard(digits: Int, tens: Int) -> Bool {
+  opaque
+
+  digits > 0
+    and (is_near_a_tie(digits, tens, if digits < pow10(19) { 37 } else { 18 })
+      or compare(digits, tens, 2, -1074) < 0
+      or rounds_to(digits, tens, 0x7ff << 52))
+}
+
 // A check of these definitions on known values: 1.3, a tie, the smallest double and the largest.
 claim rounds_to(13, -1, 0x3ff4_cccc_cccc_cccd), not rounds_to(13, -1, 0x3ff4_cccc_cccc_cccc)
 claim rounds_to(9_007_199_254_740_993, 0, 0x4340_0000_0000_0000)

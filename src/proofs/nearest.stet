@@ -100,7 +100,7 @@ proof fn fits_in_a_word(numeral: Numeral, first: Int) {
     0 <= first <= all.size <= first + word_digits,
     number_in(all[..first]) == 0
 
-  claim numeral.low_bits == numeral.value()
+  claim numeral.low_bits == numeral.value(), numeral.value() < pow10(word_digits)
 
   grammar.size_of_number(all, first)
   pow10_grows(all.size - first, word_digits)
