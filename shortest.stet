@@ -30,6 +30,7 @@ pub type NotANumber = syntax.NotANumber
 // Writes a value at the start of the buffer, in ASCII, and returns how many bytes that took.
 pub fn write(value: F64, edit buffer: [u8]) -> Size fails BufferTooSmall {
   claim never allocates
+  claim cost.steps() <= 400
   claim terminates
   claim never panics
 
@@ -85,9 +86,10 @@ pub fn parse(text: [u8]) -> F64 fails NotANumber {
   // A decimal reads as the nearest double, and a tie goes to the even one.
   claim if succeeds and rounding.division_is_correct() { grammar.reads_as(text, result) }
 
-  // It only allocates for a decimal that's very near a tie, or beyond either end of a double's
-  // range.
+  // Unless a decimal is very near a tie, or at either end of a double's range, reading it allocates
+  // nothing and takes a few steps for each byte.
   claim grammar.is_hard(text) or cost.memory() == 0
+  claim grammar.is_hard(text) or cost.steps() <= 4 * text.size + 1000
 
   glance.read_plain(text) else parse_any(text)
 }

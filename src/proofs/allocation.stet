@@ -247,3 +247,34 @@ pub proof fn limit_keeps_it_hard(text: [u8]) {
     rounding.compare_doubled(digits, tens, 2, -1074)
   }
 }
+
+// A check that the definition isn't so wide as to let every number allocate.
+pub proof fn a_typed_measure_is_not_hard() {
+  claim not is_hard(13, -1)
+
+  nearest = 0x3ff4_cccc_cccc_cccd
+  prove rounding.compare_halfway(13 * (pow10(37) - 2), -38, nearest - 1) > 0
+  prove rounding.compare_halfway(13 * (pow10(37) + 2), -38, nearest) < 0
+  prove every bits: u64 { not rounding.is_near_halfway(13, -1, 37, bits) } by {
+    if bits < nearest {
+      ties_grow(13 * (pow10(37) - 2), -38, bits, nearest - 1)
+    } else {
+      ties_grow(13 * (pow10(37) + 2), -38, nearest, bits)
+    }
+  }
+
+  prove compare(13, -1, 2, -1074) > 0, not rounds_to(13, -1, infinity_bits), 13 < pow10(19)
+  unfold rounding.is_near_a_tie(13, -1, 37)
+  unfold is_hard(13, -1)
+}
+
+proof fn ties_grow(digits: Int, tens: Int, low: Int, high: Int) {
+  require 0 <= low <= high
+  claim rounding.compare_halfway(digits, tens, low) >= rounding.compare_halfway(digits, tens, high)
+
+  rounding.units_grow(low, high)
+  rounding.units_grow(low + 1, high + 1)
+  lower = rounding.units(low) + rounding.units(low + 1)
+  higher = rounding.units(high) + rounding.units(high + 1)
+  rounding.compare_grows(digits, digits, tens, higher, lower, -1075)
+}
