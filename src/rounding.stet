@@ -99,3 +99,9 @@ pub spec fn is_power_of_ten(value: F64, n: Int) -> Bool {
 pub spec fn is_quotient(value: F64, digits: Int, places: Int, sign: Int) -> Bool {
   rounds_to(digits, -places, value.bits() - sign * (1 << 63))
 }
+
+// A check of that condition on known values. If it were false, the claims under it would say
+// nothing.
+claim is_power_of_ten(1e22, 22), is_power_of_ten(-10.0, 1), not is_power_of_ten(10.0, 2)
+claim is_quotient(F64(13) / 10.0, 13, 1, 0), is_quotient(F64(0) / -1.0, 0, 0, 1)
+claim is_quotient(F64(1 << 53) / -1e22, 1 << 53, 22, 1)
