@@ -86,44 +86,31 @@ fn round_long(numeral: Numeral) -> u64 {
 
   // The number is between these two, so if they round alike, it does too.
   tens = numeral.exponent + dropped
-  if estimate(leading, tens) is some(bits) and estimate(leading + 1, tens) == bits {
-    proof {
-      grammar.splits_at(all, first + word_digits)
-      rounding.rounds_with_zeros(leading, tens, bits, dropped)
-      rounding.rounds_with_zeros(leading + 1, tens, bits, dropped)
-      rounding.rounds_between(
-        leading * pow10(dropped),
-        numeral.value(),
-        (leading + 1) * pow10(dropped),
-        numeral.exponent,
-        bits,
-      )
-    }
-
-    return bits
-  }
-
   proof {
     grammar.splits_at(all, first + word_digits)
     grammar.size_of_number(all[..first + word_digits], first)
-    if estimate(leading, tens) is some(low) and estimate(leading + 1, tens) is some(high) {
-      prove not rounds_to(leading + 1, tens, low) by {
-        if rounds_to(leading + 1, tens, low) {
-          rounding.rounding_is_unique(leading + 1, tens, low, high)
-        }
-      }
-    }
-
-    long_number_is_hard(numeral.value(), leading, tens, dropped)
   }
 
+  if estimate(leading, tens) is some(bits) and estimate(leading + 1, tens) == bits {
+    proof rounds_as_its_ends(numeral.value(), leading, tens, dropped, bits)
+    return bits
+  }
+
+  proof long_number_is_hard(
+    numeral.value(),
+    leading,
+    tens,
+    dropped,
+    estimate(leading, tens),
+    estimate(leading + 1, tens),
+  )
   round_exactly(numeral)
 }
 
 // Returns the bits of the double nearest to digits * 10^tens, or none if it can't be sure of them.
 pub inline fn estimate(digits: u64, tens: Int) -> u64? {
   claim never panics
-  claim if result is some(bits) { rounds_to(digits, tens, bits) } else { is_doubtful(digits, tens) }
+  claim is_estimate(digits, tens, result)
 
   proof if digits == 0 { rounding.underflows(0, tens, 0) }
   if digits == 0 { return 0 }
@@ -157,19 +144,7 @@ pub inline fn estimate(digits: u64, tens: Int) -> u64? {
   if product.middle == 0 and extra == half { return none }
   if product.middle == u64.max_value() and extra == half - 1 { return none }
   significand = (product.high >> extra_bits) + u64(extra >= half)
-  proof {
-    is_clear_of_ties(product, extra_bits, significand)
-    rounds_from_bounds(
-      digits,
-      tens,
-      product.value(),
-      product.value() + (1 << 64),
-      twos - 128,
-      significand,
-      exponent,
-    )
-  }
-
+  proof rounds_from_product(digits, tens, product, twos, significand, exponent)
   binary.pack(significand, exponent)
 }
 
@@ -234,10 +209,7 @@ fn round_big(digits: Nat, tens: Int) -> u64 {
   ten = Nat.from_u64(10)
   top = digits.mul(ten.pow(max(tens, 0)))
   bottom = ten.pow(max(-tens, 0))
-  proof {
-    same_powers(tens)
-    same_powers(-tens)
-  }
+  proof same_powers(tens)
 
   // The fraction's first bit is at the difference of the two lengths, or just below.
   lengths = top.bit_length() - bottom.bit_length()
@@ -245,7 +217,6 @@ fn round_big(digits: Nat, tens: Int) -> u64 {
   exponent = max(lengths - Int(is_below) - fraction_bits, min_exponent)
   proof {
     same_powers(lengths)
-    same_powers(-lengths)
     as_fraction(digits.value(), tens, 1, lengths)
     first_bit_is_near(digits.value(), tens, top.bit_length(), bottom.bit_length())
     has_53_bits(digits.value(), tens, lengths - Int(is_below), exponent)
@@ -255,11 +226,7 @@ fn round_big(digits: Nat, tens: Int) -> u64 {
   if exponent > max_exponent { return infinity_bits }
 
   divisor = bottom.shl(max(exponent, 0))
-  proof {
-    same_powers(exponent)
-    same_powers(-exponent)
-  }
-
+  proof same_powers(exponent)
   division = top.shl(max(-exponent, 0)).div_rem(divisor) else never
   proof rounds_by_remainder(
     digits.value(),

@@ -2,6 +2,10 @@
 
 part of nearest
 
+pub spec fn is_estimate(digits: Int, tens: Int, answer: u64?) -> Bool {
+  if answer is some(bits) { rounds_to(digits, tens, bits) } else { is_doubtful(digits, tens) }
+}
+
 // The cases in which the estimate may give up.
 pub spec fn is_doubtful(digits: Int, tens: Int) -> Bool {
   digits > 0
@@ -113,13 +117,19 @@ proof fn word_is_hard(digits: Int, tens: Int) {
 }
 
 // The number is from `leading` up to one more, and the estimate doesn't give those the same answer.
-proof fn long_number_is_hard(digits: Int, leading: u64, tens: Int, dropped: Int) {
+proof fn long_number_is_hard(
+  digits: Int,
+  leading: u64,
+  tens: Int,
+  dropped: Int,
+  low: u64?,
+  high: u64?,
+) {
   require dropped > 0, pow10(word_digits - 1) <= leading < pow10(word_digits)
   require leading * pow10(dropped) <= digits < (leading + 1) * pow10(dropped)
-  require is_doubtful(leading, tens) or is_doubtful(leading + 1, tens) or any bits: u64 {
-    rounds_to(leading, tens, bits) and not rounds_to(leading + 1, tens, bits)
-  }
-
+  require is_estimate(leading, tens, low),
+    is_estimate(leading + 1, tens, high),
+    low is none or low != high
   claim is_hard(digits, tens - dropped)
 
   unfold is_hard(digits, tens - dropped)
@@ -140,12 +150,12 @@ proof fn long_number_is_hard(digits: Int, leading: u64, tens: Int, dropped: Int)
       stays_near(digits, leading, tens, dropped, bits)
     }
 
-    prove every bits: u64 {
-      if rounds_to(leading, tens, bits) and not rounds_to(leading + 1, tens, bits) {
-        is_close_to(leading, tens, bits)
+    if low is some(one) and high is some(other) {
+      if rounds_to(leading + 1, tens, one) {
+        rounding.rounding_is_unique(leading + 1, tens, one, other)
       }
-    } by {
-      crosses_a_tie(leading, tens, bits)
+
+      crosses_a_tie(leading, tens, one)
     }
 
     near_is_close(leading, leading, tens)

@@ -93,6 +93,47 @@ proof fn is_clear_of_ties(product: powers.Product, extra_bits: Int, significand:
   cases extra_bits
 }
 
+proof fn rounds_from_product(
+  digits: Int,
+  tens: Int,
+  product: powers.Product,
+  twos: Int,
+  significand: Int,
+  exponent: Int,
+) {
+  spec low = product.value()
+  spec extra_bits = exponent - twos
+  spec half = u64(1) << (extra_bits - 1)
+
+  require compare(digits, tens, low, twos - 128) >= 0,
+    compare(digits, tens, low + (1 << 64), twos - 128) < 0
+  require rounding.is_normalized(significand, exponent),
+    10 <= extra_bits <= 63,
+    exponent <= max_exponent
+  require exponent == min_exponent or compare(digits, tens, 1 << 53, exponent - 1) >= 0
+  require significand == (product.high >> extra_bits) + u64(product.high & (2 * half - 1) >= half)
+  require not fails_a_test(product, extra_bits)
+
+  claim rounds_to(digits, tens, rounding.packed(significand, exponent))
+
+  is_clear_of_ties(product, extra_bits, significand)
+  rounds_from_bounds(digits, tens, low, low + (1 << 64), twos - 128, significand, exponent)
+}
+
+// The number is from `leading` up to one more, and both of those round to these bits.
+proof fn rounds_as_its_ends(digits: Int, leading: Int, tens: Int, dropped: Int, bits: Int) {
+  spec unit = pow10(dropped)
+
+  require dropped >= 0, leading * unit <= digits <= (leading + 1) * unit
+  require rounds_to(leading, tens, bits), rounds_to(leading + 1, tens, bits)
+
+  claim rounds_to(digits, tens - dropped, bits)
+
+  rounding.rounds_with_zeros(leading, tens, bits, dropped)
+  rounding.rounds_with_zeros(leading + 1, tens, bits, dropped)
+  rounding.rounds_between(leading * unit, digits, (leading + 1) * unit, tens - dropped, bits)
+}
+
 proof fn fits_in_a_word(numeral: Numeral, first: Int) {
   spec all = numeral.digits()
 
@@ -113,10 +154,11 @@ proof fn power_is_exact(n: Int) {
 
 // The big numbers' claims have powers of their own.
 proof fn same_powers(n: Int) {
-  decreases max(n, 0)
+  decreases n.abs()
   claim big.power(2, max(n, 0)) == pow2(n), big.power(10, max(n, 0)) == pow10(n)
+  claim big.power(2, max(-n, 0)) == pow2(-n), big.power(10, max(-n, 0)) == pow10(-n)
 
-  if n > 0 { same_powers(n - 1) }
+  if n != 0 { same_powers(n - n.sign()) }
 }
 
 proof fn as_fraction(digits: Int, tens: Int, count: Int, twos: Int) {
