@@ -59,10 +59,7 @@ pub fn to_text(value: F64) -> Text {
 
   var buffer = [u8(0); max_size]
   size = write(value, edit buffer) catch _ { never }
-  proof {
-    spelling.is_ascii(buffer[..size], value.bits())
-    utf8_ascii(buffer[..size])
-  }
+  proof { spelling.is_ascii(buffer[..size], value.bits()) }
 
   buffer[..size].utf8() else never
 }
@@ -103,7 +100,6 @@ pub proof fn reads_back(value: F64, text: [u8]) {
   unfold is_text_of(text, value.bits())
   prove grammar.is_number(text)
   if value.is_finite() and parse(text) returns read and rounding.division_is_correct() {
-    prove grammar.rounds_to(text, value.bits())
     grammar.has_one_reading(text, read.bits(), value.bits())
   }
 }

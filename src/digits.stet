@@ -87,7 +87,6 @@ inline fn estimate(value: Binary) -> Digits? {
     prove reach == power.value() * pow2(shift) / (1 << 69) by { cases shift }
     prove whole * (1 << 64) + fraction == sixteenths.value() / (1 << 68)
     estimate_is_near(value, power.value() * pow2(shift), whole * (1 << 64) + fraction)
-    prove past_tenth + fraction.mul_high(10) * (1 << 64) == fraction * 10
     margin_is_enough(brevity.ruler(value, exponent - 1), whole, fraction, reach, tenths)
   }
 
@@ -164,12 +163,12 @@ inline fn pad(number: u64, exponent: Int, bits: ProofOnly<Int>) -> Digits {
     invariant 0 <= exponent + 1 - tens <= 16
     decreases 16 - (exponent + 1 - tens)
 
-    proof rounding.keeps_order(1, number, pow10(exponent + 1 - tens))
     prove pow10(16) == 10 * smallest_of_sixteen
     padded *= 10
     tens -= 1
   }
 
+  // Zeros at the end don't count toward a decimal's length.
   proof brevity.stays_shortest(number, exponent, bits, exponent + 1 - tens)
   Digits { leading: padded / 10, last: u8(padded % 10), has_last: padded % 10 != 0, exponent: tens }
 }

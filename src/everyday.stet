@@ -74,7 +74,6 @@ pub inline fn shortest(bits: u64, binade: Binade) -> Digits {
   proof {
     significand = bits % (1 << 52) + (1 << 52)
     prove upper_end == significand * 2048 + 1024
-    prove whole * (1 << 64) + past_whole == upper_end * scale.factor
     product_decides(binade, significand, whole, past_whole, tenths)
   }
 

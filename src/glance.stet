@@ -58,7 +58,6 @@ pub inline fn read_scientific(text: [u8]) -> F64? {
   places = max(end - sign - 2, 0)
   bits = try nearest.estimate(digits, tens - places)
   proof {
-    prove grammar.has_form(text, sign + 1, end)
     grammar.reads_form(text, sign + 1, end)
     nearest.completes(text, digits, tens - places, bits, (u64(sign) << 63) | bits)
   }
@@ -110,7 +109,6 @@ simd fn read_short(text: [u8]) -> F64? {
   claim is_right(text, result)
 
   (digits, divisor) = try scan_short(text)
-  proof divides(text, digits, divisor)
   F64(digits) / divisor
 }
 
@@ -134,7 +132,6 @@ inline fn scan_short(text: [u8]) -> (u32, F64)? {
   if not rows.are_digits(digits, digits) { return none }
   proof {
     plan_is_right(lane, text.size, sign_of(text))
-    unfold is_plan_right(lane, text.size, sign_of(text))
     picks_the_digits(text, row, plan.picks, digits, offset(lane, text.size), text.size)
     is_all_read(text, offset(lane, text.size))
     adds_up(digits)
@@ -159,7 +156,6 @@ simd fn read_medium(text: [u8]) -> F64? {
   claim is_right(text, result)
 
   (digits, divisor) = try scan_medium(text)
-  proof divides(text, digits, divisor)
   F64(Int(digits)) / divisor
 }
 
@@ -175,12 +171,10 @@ inline fn scan_medium(text: [u8]) -> (u64, F64)? {
   if not rows.are_digits(digits, digits) { return none }
   proof {
     plan_is_right(lane, text.size, sign_of(text))
-    unfold is_plan_right(lane, text.size, sign_of(text))
     picks_the_digits(text, row, plan.picks, digits, offset(lane, text.size), text.size)
     is_all_read(text, offset(lane, text.size))
     adds_up(digits)
     grammar.number_is_bounded(text)
-    pow10_grows(text.size, max_medium)
   }
 
   (sixteen(rows.eights(digits, digits)), plan.divisor)
@@ -257,7 +251,6 @@ inline fn round(digits: u64, plan: LongPlan, places: ProofOnly<Int>, sign: Proof
   proof {
     exponent = powers.floor_log2_pow10(-places) + 11 + top - zeros
     ten_bits_are_enough(digits, -places, product, rounded, exponent)
-    prove -200 <= exponent <= 12
     prove bits == sign * (1 << 63) + rounding.packed(rounded >> 10, exponent)
     prove F64.from_bits(bits).bits() == bits
   }

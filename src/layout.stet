@@ -176,10 +176,6 @@ inline fn store(front: [u8; 16], back: [u8; 16], size: TextSize, edit out: [u8])
 
   claim out[size..] == (old out)[size..]
 
-  prove every at in 0..2 * room {
-    cover[at] == if at < room { 0xff } else { 0 }
-  }
-
   var low = [u8(0); 16], high = [u8(0); 16]
   for k in 0..16 { low[k] = blend(front[k], out[k], cover[room - size + k]) }
   for k in 0..16 {
@@ -196,9 +192,6 @@ inline fn store(front: [u8; 16], back: [u8; 16], size: TextSize, edit out: [u8])
 
   for k in 0..16 { out[k] = low[k] }
   for k in 0..16 { out[k + 8] = high[k] }
-  prove every at in 0..room {
-    out[at] == if at < 8 { low[at] } else { high[at - 8] }
-  }
 }
 
 // Returns a template's character, or the digit that its mark stands for.

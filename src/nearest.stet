@@ -38,7 +38,6 @@ pub inline fn round(numeral: Numeral) -> u64 {
 
   // If the digits and the power of ten are both doubles, one division rounds correctly.
   if numeral.low_bits <= 1 << 53 and 0 <= -numeral.exponent < exact_powers.size {
-    proof power_is_exact(-numeral.exponent)
     proof rounding.divides(numeral.low_bits, -numeral.exponent, exact_powers[-numeral.exponent])
     return (F64(Int(numeral.low_bits)) / exact_powers[-numeral.exponent]).bits()
   }
@@ -76,10 +75,7 @@ fn round_long(numeral: Numeral) -> u64 {
   for index in first..first + word_digits {
     invariant leading == number_in(all[..index]), leading < pow10(index - first)
 
-    proof {
-      grammar.one_more_byte(all, index)
-      pow10_grows(index + 1 - first, word_digits)
-    }
+    proof { pow10_grows(index + 1 - first, word_digits) }
 
     leading = leading * 10 + u64(numeral.digit(index))
   }
@@ -112,7 +108,6 @@ pub inline fn estimate(digits: u64, tens: Int) -> u64? {
   claim never panics
   claim is_estimate(digits, tens, result)
 
-  proof if digits == 0 { rounding.underflows(0, tens, 0) }
   if digits == 0 { return 0 }
   proof if tens < powers.min_power { is_below_the_table(digits, tens) }
   power = try Power.of(tens)
@@ -192,7 +187,6 @@ fn keep_decisive(numeral: Numeral, first: Size) -> Text {
     invariant has_more == (number_in(all[kept.size..index - first]) > 0)
 
     digit = numeral.digit(index)
-    proof grammar.one_more_byte(all[kept.size..], index - first - kept.size)
     if kept.size < decisive_digits { kept.push('0' + digit) } else if digit != 0 { has_more = true }
   }
 
@@ -217,7 +211,6 @@ fn round_big(digits: Nat, tens: Int) -> u64 {
   exponent = max(lengths - Int(is_below) - fraction_bits, min_exponent)
   proof {
     same_powers(lengths)
-    as_fraction(digits.value(), tens, 1, lengths)
     first_bit_is_near(digits.value(), tens, top.bit_length(), bottom.bit_length())
     has_53_bits(digits.value(), tens, lengths - Int(is_below), exponent)
     if exponent > max_exponent { rounding.rounds_to_infinity(digits.value(), tens, exponent) }
@@ -237,6 +230,5 @@ fn round_big(digits: Nat, tens: Int) -> u64 {
   )
   significand = division.quotient.to_u64() else never
   side = division.remainder.shl(1).compare(divisor)
-  prove big.power(2, 1) == 2
   binary.pack(significand + u64(side > 0 or (side == 0 and significand % 2 == 1)), exponent)
 }

@@ -37,7 +37,6 @@ pub inline fn Numeral.digit(self, index: Int) -> u8 {
   proved require @is_valid(), 0 <= index < @digits().size
   claim result == @digits()[index] - 48
 
-  prove grammar.is_digit(@digits()[index])
   (if index < @whole.size { @whole[index] } else { @fraction[index - @whole.size] }) - '0'
 }
 
@@ -48,12 +47,7 @@ pub fn Numeral.leading_zeros(self) -> Int {
   claim result == @size() or @digits()[result] != '0'
 
   var count = 0
-  while count < @size() and @digit(count) == 0 {
-    invariant 0 <= count <= @size(), number_in(@digits()[..count]) == 0
-
-    proof grammar.one_more_byte(@digits(), count)
-    count += 1
-  }
+  while count < @size() and @digit(count) == 0 { count += 1 }
 
   count
 }
@@ -77,19 +71,16 @@ pub inline fn scan_numeral(text: [u8], start: Size) -> Numeral fails NotANumber 
       == limited(grammar.exponent_at(text, grammar.digits_end(text)))
   }
 
-  prove number_in(text[..start]) == 0
   var low_bits = u64(0)
   var at = scan_digits(text, start, edit low_bits)
   whole = text[start..at]
   var fraction = text[at..at]
   if at < text.size and text[at] == '.' {
-    proof grammar.one_more_byte(text, at)
     end = scan_digits(text, scan_eights(text, at + 1, edit low_bits), edit low_bits)
     fraction = text[at + 1..end]
     at = end
   }
 
-  prove at == grammar.digits_end(text), fraction.size == grammar.places(text)
   proof grammar.joins_the_digits(text, whole, fraction)
   if whole.size + fraction.size == 0 { fail NotANumber { offset: at } }
   exponent = if at < text.size { scan_exponent(text, at) } else { 0 }
@@ -103,10 +94,6 @@ inline fn scan_digits(text: [u8], start: Size, edit number: u64) -> Size {
 
   var at = start
   while at < text.size and text[at].is_digit() {
-    invariant at <= text.size, after_digits(text, at) == after_digits(text, start)
-    invariant number == number_in(text[..at]) % (1 << 64)
-
-    proof grammar.one_more_byte(text, at)
     number = number *% 10 +% u64(text[at] - '0')
     at += 1
   }
@@ -122,13 +109,11 @@ inline fn scan_eights(text: [u8], start: Size, edit number: u64) -> Size {
 
   var at = start
   while at + 8 <= text.size {
-    invariant at <= text.size, after_digits(text, at) == after_digits(text, start)
     invariant number == number_in(text[..at]) % (1 << 64)
 
     word = text.load_le64(at)
     if not has_eight_digits(word) { break }
     prove every k in 0..8 { text[at + k] == lane(word, k) }
-    prove are_digits(text, at, at + 8)
     proof {
       grammar.skips_digits(text, at, at + 8)
       grammar.eight_more_digits(text, at)
@@ -176,17 +161,10 @@ pub inline fn scan_exponent(text: [u8], start: Size) -> Int fails NotANumber {
   (is_negative, first) = scan_sign(text, start + 1)
   if first == text.size { fail NotANumber { offset: first } }
 
-  proof {
-    grammar.one_more_byte(text[start..], 0)
-    grammar.one_more_byte(text[start..], 1)
-  }
-
   var exponent = 0
   for at in first..text.size {
     invariant after_digits(text, at) == after_digits(text, first)
-    invariant exponent == min(number_in(text[start..][..at - start]), huge_exponent)
 
-    proof grammar.one_more_byte(text[start..], at - start)
     if not text[at].is_digit() { fail NotANumber { offset: at } }
     exponent = min(exponent * 10 + Int(text[at] - '0'), huge_exponent)
   }

@@ -19,7 +19,6 @@ proof fn is_below_the_table(digits: u64, tens: Int) {
   claim compare(digits, tens, 1, -1074) < 0
 
   zeros = powers.min_power - 1 - tens
-  prove compare(1 << 64, powers.min_power - 1, 1, -1074) < 0
   rounding.move_tens(1 << 64, powers.min_power - 1, 1, -1074, zeros)
   rounding.compare_grows(digits, (1 << 64) * pow10(zeros), tens, 1, 1, -1074)
 }
@@ -30,7 +29,6 @@ proof fn is_below_every_double(digits: Int, tens: Int, high: Int, twos: Int) {
 
   shift = -1074 - (twos - 128)
   prove pow2(192) == 1 << 192
-  pow2_grows(192, shift)
   rounding.move_twos(digits, tens, 1, -1074, shift)
   rounding.compare_grows(digits, digits, tens, pow2(shift), high, twos - 128)
 }
@@ -68,7 +66,6 @@ proof fn finds_the_tie(digits: u64, tens: Int, product: powers.Product, twos: In
     significand = product.high >> extra_bits
     tie = (2 * significand + 1) * pow2(extra_bits + 127)
     is_next_to_the_tie(product, extra_bits)
-    prove rounding.is_normalized(significand, exponent), significand < 1 << 53
     prove pow10(37) == 10_000_000_000_000_000_000_000_000_000_000_000_000
     low = digits * (pow10(37) - 2)
     high = digits * (pow10(37) + 2)
@@ -96,23 +93,13 @@ proof fn finds_the_tie(digits: u64, tens: Int, product: powers.Product, twos: In
     rounding.move_twos(high, tens - 37, 2 * significand + 1, exponent - 1, extra_bits + 127)
     rounding.halfway_above(low, tens - 37, significand, exponent)
     rounding.halfway_above(high, tens - 37, significand, exponent)
-    is_near(digits, tens, 37, u64(rounding.packed(significand, exponent)))
   }
-}
-
-proof fn is_near(digits: Int, tens: Int, places: Int, bits: u64) {
-  require bits < infinity_bits, rounding.is_near_halfway(digits, tens, places, bits)
-  claim rounding.is_near_a_tie(digits, tens, places)
-
-  unfold rounding.is_near_a_tie(digits, tens, places)
 }
 
 proof fn word_is_hard(digits: Int, tens: Int) {
   require is_doubtful(digits, tens), digits < pow10(word_digits)
   claim is_hard(digits, tens)
 
-  unfold is_hard(digits, tens)
-  rounding.compare_grows(digits, digits, tens, 2, 1, -1074)
   if tens > powers.max_power { rounding.overflows(digits, tens, 1) }
 }
 
@@ -132,17 +119,13 @@ proof fn long_number_is_hard(
     low is none or low != high
   claim is_hard(digits, tens - dropped)
 
-  unfold is_hard(digits, tens - dropped)
   prove pow10(18) == 1_000_000_000_000_000_000, pow10(19) == 10 * pow10(18)
-  rounding.keeps_order(pow10(18), leading, pow10(dropped))
-  pow10_grows(1, dropped)
+
   rounding.compare_grows(leading, leading + 1, tens, 1, 1, -1074)
   if tens > powers.max_power {
     rounding.overflows(digits, tens - dropped, dropped + 1)
   } else if compare(leading, tens, 1, -1074) < 0 {
-    rounding.compare_scaled(leading, tens, 1, -1074, 2)
     rounding.move_tens(2 * leading, tens, 2, -1074, dropped)
-    rounding.compare_grows(digits, 2 * leading * pow10(dropped), tens - dropped, 2, 2, -1074)
   } else {
     prove every bits: u64 {
       if is_close_to(leading, tens, bits) { rounding.is_near_a_tie(digits, tens - dropped, 18) }
@@ -178,10 +161,6 @@ proof fn crosses_a_tie(leading: Int, tens: Int, bits: Int) {
 
   unfold rounds_to(leading, tens, bits)
   unfold rounds_to(leading + 1, tens, bits)
-  unfold is_close_to(leading, tens, bits)
-  halfway_grows(leading, leading + 1, tens, bits - 1, 0)
-  halfway_grows(leading - 1, leading, tens, bits, 0)
-  halfway_grows(leading + 1, leading + 2, tens, bits, 0)
 }
 
 proof fn near_is_close(digits: Int, leading: u64, tens: Int) {
@@ -190,14 +169,11 @@ proof fn near_is_close(digits: Int, leading: u64, tens: Int) {
     any bits: u64 { is_close_to(leading, tens, bits) }
   }
 
-  unfold rounding.is_near_a_tie(digits, tens, 37)
-  prove pow10(37) == 10_000_000_000_000_000_000_000_000_000_000_000_000
   prove every bits: u64 {
     if bits < infinity_bits and rounding.is_near_halfway(digits, tens, 37, bits) {
       is_close_to(leading, tens, bits)
     }
   } by {
-    unfold is_close_to(leading, tens, bits)
     halfway_grows(leading - 1, digits * (pow10(37) - 2), tens, bits, 37)
     halfway_grows(leading + 2, digits * (pow10(37) + 2), tens, bits, 37)
   }
@@ -209,12 +185,9 @@ proof fn stays_near(digits: Int, leading: Int, tens: Int, dropped: Int, bits: u6
   claim rounding.is_near_a_tie(digits, tens - dropped, 18)
 
   unfold is_close_to(leading, tens, bits)
-  prove pow10(18) == 1_000_000_000_000_000_000
   pow10_of_sum(dropped, 18)
-  rounding.keeps_order(pow10(18), leading, pow10(dropped))
   halfway_grows(leading - 1, digits * (pow10(18) - 2), tens, bits, dropped + 18)
   halfway_grows(leading + 2, digits * (pow10(18) + 2), tens, bits, dropped + 18)
-  is_near(digits, tens - dropped, 18, bits)
 }
 
 // Compares two decimals with one tie, where the second has `extra` more places.
@@ -228,9 +201,7 @@ proof fn halfway_grows(digits: Int, other: Int, tens: Int, bits: Int, extra: Int
   claim digits * pow10(extra) != other or first == second
 
   tie = rounding.units(bits) + rounding.units(bits + 1)
-  padded = digits * pow10(extra)
   rounding.move_tens(digits, tens, tie, -1075, extra)
-  rounding.compare_grows(min(padded, other), max(padded, other), tens - extra, tie, tie, -1075)
 }
 
 // A decimal whose exponent is beyond the scanner's limit is hard anyway, unless it's zero.
@@ -245,14 +216,12 @@ pub proof fn limit_keeps_it_hard(text: [u8]) {
 
   tens = grammar.tens(text)
   unfold is_hard(digits, limited)
-  unfold is_hard(digits, tens)
   if digits > 0 and tens > limited {
     rounding.overflows(digits, tens, 1)
   } else if tens < limited {
     grammar.number_is_bounded(text[..end])
     rounding.underflows(digits, tens, end)
     unfold rounds_to(digits, tens, 0)
-    prove rounding.units(0) + rounding.units(1) == 1
     rounding.compare_grows(digits, digits, tens, 4, 1, -1075)
     rounding.compare_doubled(digits, tens, 2, -1074)
   }
@@ -263,8 +232,6 @@ pub proof fn a_typed_measure_is_not_hard() {
   claim not is_hard(13, -1)
 
   nearest = 0x3ff4_cccc_cccc_cccd
-  prove rounding.compare_halfway(13 * (pow10(37) - 2), -38, nearest - 1) > 0
-  prove rounding.compare_halfway(13 * (pow10(37) + 2), -38, nearest) < 0
   prove every bits: u64 { not rounding.is_near_halfway(13, -1, 37, bits) } by {
     if bits < nearest {
       ties_grow(13 * (pow10(37) - 2), -38, bits, nearest - 1)
@@ -272,10 +239,6 @@ pub proof fn a_typed_measure_is_not_hard() {
       ties_grow(13 * (pow10(37) + 2), -38, nearest, bits)
     }
   }
-
-  prove compare(13, -1, 2, -1074) > 0, not rounds_to(13, -1, infinity_bits), 13 < pow10(19)
-  unfold rounding.is_near_a_tie(13, -1, 37)
-  unfold is_hard(13, -1)
 }
 
 proof fn ties_grow(digits: Int, tens: Int, low: Int, high: Int) {
@@ -284,7 +247,4 @@ proof fn ties_grow(digits: Int, tens: Int, low: Int, high: Int) {
 
   rounding.units_grow(low, high)
   rounding.units_grow(low + 1, high + 1)
-  lower = rounding.units(low) + rounding.units(low + 1)
-  higher = rounding.units(high) + rounding.units(high + 1)
-  rounding.compare_grows(digits, digits, tens, higher, lower, -1075)
 }

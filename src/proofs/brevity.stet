@@ -80,17 +80,14 @@ pub proof fn pick_is_shortest(r: Ruler, n: Int) {
     measures(r, n - 10)
     measures(r, n + 10)
     measures(r, 9)
-    prove pow10(1) == 10
     rounding.rounds_with_zeros(n / 10 - 1, r.tens + 1, bits, 1)
     rounding.rounds_with_zeros(n / 10, r.tens + 1, bits, 1)
     rounding.rounds_with_zeros(n / 10 + 1, r.tens + 1, bits, 1)
     only_one_is_shortest(n / 10, r.tens + 1, bits)
-    unfold is_shortest(n, r.tens, bits)
   } else {
     measures(r, n / 10 * 10)
     measures(r, n / 10 * 10 + 10)
     measures(r, n - 1)
-    measures(r, n + 1)
     measures(r, 1)
     prove every rival: Rival {
       if rival.digits > 0 and rounds_to(rival.digits, rival.tens, bits) {
@@ -99,22 +96,12 @@ pub proof fn pick_is_shortest(r: Ruler, n: Int) {
     } by {
       closest_beats(n, r.tens, rival, bits)
     }
-
-    unfold is_shortest(n, r.tens, bits)
   }
 }
 
 proof fn stays_clear_of_zero(r: Ruler, n: Int) {
   require r.step > 0, r.value.significand > 0, r.is_fit(), r.holds(n)
   claim n > 1, not r.holds(1), not r.holds(9) or r.midpoint(9) < 0
-
-  rounding.keeps_order(n, 1, r.step)
-  if r.value.significand > 10 {
-    rounding.keeps_order(11, r.value.significand, r.gap)
-  } else {
-    rounding.keeps_order(1, r.value.significand, r.gap)
-    rounding.keeps_order(2, r.value.significand, r.gap)
-  }
 }
 
 // A ruler's arithmetic agrees with the definitions.
@@ -128,8 +115,6 @@ proof fn measures(r: Ruler, n: Int) {
 
   count = Int(r.value.significand)
   twos = r.value.exponent
-  unfold rounds_to(n, r.tens, bits)
-  prove bits % 2 == count % 2
   rounding.halfway_above(n, r.tens, count, twos)
   rounding.compare_doubled(n, r.tens, 2 * count + 1, twos - 1)
   in_quarters(r, n, 4 * count + 2)
@@ -141,7 +126,6 @@ proof fn measures(r: Ruler, n: Int) {
     rounding.compare_doubled(n, r.tens, 2 * count - 1, twos - 1)
   }
 
-  rounding.units_of_packed(count, twos)
   rounding.move_twos(2 * n + 1, r.tens, 2 * count, twos, twos + 1074)
   by_ratio(r, 2 * n + 1, 2 * count)
 }
@@ -152,7 +136,6 @@ proof fn in_quarters(r: Ruler, n: Int, quarters: Int) {
     == (4 * n * r.step - quarters * r.gap).sign()
 
   twos = r.value.exponent
-  rounding.compare_scaled(n, r.tens, quarters, twos - 2, 4)
   rounding.compare_doubled(4 * n, r.tens, quarters, twos)
   rounding.compare_doubled(4 * n, r.tens, 2 * quarters, twos - 1)
   by_ratio(r, 4 * n, quarters)
@@ -163,18 +146,12 @@ proof fn by_ratio(r: Ruler, n: Int, count: Int) {
   claim compare(n, r.tens, count, r.value.exponent) == (n * r.step - count * r.gap).sign()
 
   twos = r.value.exponent
-  unfold compare(r.gap, r.tens, r.step, twos)
-  unfold compare(n, r.tens, count, twos)
   same_ratio(n, count, r.step, r.gap, pow10(r.tens) * pow2(-twos), pow2(twos) * pow10(-r.tens))
 }
 
 proof fn same_ratio(n: Int, count: Int, top: Int, bottom: Int, a: Int, b: Int) {
   require bottom > 0, b > 0, bottom * a == top * b
   claim (n * a - count * b).sign() == (n * top - count * bottom).sign()
-
-  rounding.keeps_order(n * a, count * b, bottom)
-  rounding.keeps_order(n * top, count * bottom, b)
-  prove n * a * bottom == n * top * b
 }
 
 // A number whose neighbors are both outside the interval is the shortest. If it's 1, it also has to
@@ -184,12 +161,7 @@ proof fn only_one_is_shortest(n: Int, tens: Int, bits: Int) {
   decreases n
   claim is_shortest(n, tens, bits)
 
-  unfold is_shortest(n, tens, bits)
   if n % 10 == 0 {
-    prove pow10(1) == 10
-    rounding.rounds_with_zeros(n / 10 - 1, tens + 1, bits, 1)
-    rounding.rounds_with_zeros(n / 10, tens + 1, bits, 1)
-    rounding.rounds_with_zeros(n / 10 + 1, tens + 1, bits, 1)
     is_bounded_by(n, n - 1, tens, n - 10, bits)
     is_bounded_by(n, n + 1, tens, n + 10, bits)
     only_one_is_shortest(n / 10, tens + 1, bits)
@@ -246,8 +218,6 @@ proof fn rival_is_bounded_by(inside: Int, bound: Int, tens: Int, rival: Rival, b
   } else {
     rounding.rounds_with_zeros(inside, tens, bits, tens - rival.tens)
     rounding.rounds_with_zeros(bound, tens, bits, tens - rival.tens)
-    rounding.keeps_order(inside, bound, pow10(tens - rival.tens))
-    is_bounded_by(inside * pow10(tens - rival.tens), limit, rival.tens, theirs, bits)
   }
 }
 
@@ -259,13 +229,9 @@ proof fn length_grows(low: Int, high: Int) {
   if low >= 10 { length_grows(low / 10, high / 10) }
 }
 
-pub proof fn ends_in_zero(digits: Int, zeros: Int) {
+proof fn ends_in_zero(digits: Int, zeros: Int) {
   require digits >= 0, zeros > 0
   claim digits * pow10(zeros) % 10 == 0, digits * pow10(zeros) >= 10 * digits
-
-  prove digits * pow10(zeros) == 10 * (digits * pow10(zeros - 1))
-
-  rounding.keeps_order(1, pow10(zeros - 1), digits)
 }
 
 proof fn only_one_beats(n: Int, tens: Int, rival: Rival, bits: Int) {
@@ -273,18 +239,13 @@ proof fn only_one_beats(n: Int, tens: Int, rival: Rival, bits: Int) {
   require rival.digits > 0, rounds_to(rival.digits, rival.tens, bits)
   claim beats(n, tens, rival, bits)
 
-  unfold beats(n, tens, rival, bits)
   rival_is_bounded_by(n, n - 1, tens, rival, bits)
   rival_is_bounded_by(n, n + 1, tens, rival, bits)
   zeros = tens - rival.tens
-  if zeros < 0 {
-    ends_in_zero(rival.digits, -zeros)
-  } else if zeros > 0 and n > 1 {
+  if zeros > 0 and n > 1 {
     ends_in_zero(n - 1, zeros)
     length_grows(n - 1, rival.digits / 10)
-    prove length(n - 1) == length(n)
   } else if zeros > 0 and rival.digits < 10 {
-    prove pow10(1) == 10, pow10(zeros) == 10 * pow10(zeros - 1)
     rounding.rounds_with_zeros(1, tens, bits, 1)
     rival_is_bounded_by(10, 9, tens - 1, rival, bits)
     twice = 2 * units(bits)
@@ -311,25 +272,17 @@ proof fn closest_beats(n: Int, tens: Int, rival: Rival, bits: Int) {
 
   claim beats(n, tens, rival, bits)
 
-  unfold beats(n, tens, rival, bits)
   rival_is_bounded_by(n, n / 10 * 10, tens, rival, bits)
   rival_is_bounded_by(n, n / 10 * 10 + 10, tens, rival, bits)
   zeros = tens - rival.tens
-  if zeros < 0 {
-    ends_in_zero(rival.digits, -zeros)
-  } else if zeros > 0 and n < 10 {
+  if zeros > 0 and n < 10 {
     rival_is_bounded_by(n, 1, tens, rival, bits)
-    ends_in_zero(1, zeros)
   } else if zeros > 0 {
-    ends_in_zero(n / 10 * 10, zeros)
     length_grows(n / 10, rival.digits / 10 / 10)
-    prove length(rival.digits) == 2 + length(rival.digits / 10 / 10)
-  } else if rival.digits > n {
-    prove rival.digits / 10 == n / 10
+  } else if zeros == 0 and rival.digits > n {
     rounding.rounds_between(n, n + 1, rival.digits, tens, bits)
     rounding.compare_grows(2 * n + 1, n + rival.digits, tens, twice, twice, -1074)
-  } else if rival.digits < n {
-    prove rival.digits / 10 == n / 10
+  } else if zeros == 0 and rival.digits < n {
     rounding.rounds_between(rival.digits, n - 1, n, tens, bits)
     rounding.compare_grows(n + rival.digits, 2 * n - 1, tens, twice, twice, -1074)
   }
@@ -340,12 +293,7 @@ pub proof fn stays_shortest(digits: Int, tens: Int, bits: Int, zeros: Int) {
   decreases zeros
   claim is_shortest(digits * pow10(zeros), tens - zeros, bits) == is_shortest(digits, tens, bits)
 
-  if zeros > 0 {
-    stays_shortest(digits, tens, bits, zeros - 1)
-    ends_in_zero(digits, zeros)
-    prove digits * pow10(zeros) / 10 == digits * pow10(zeros - 1)
-    unfold is_shortest(digits * pow10(zeros), tens - zeros, bits)
-  }
+  if zeros > 0 { stays_shortest(digits, tens, bits, zeros - 1) }
 }
 
 pub proof fn shortest_rounds(digits: Int, tens: Int, bits: Int) {
@@ -353,10 +301,8 @@ pub proof fn shortest_rounds(digits: Int, tens: Int, bits: Int) {
   decreases max(digits, 0)
   claim digits > 0, rounds_to(digits, tens, bits)
 
-  unfold is_shortest(digits, tens, bits)
   if digits > 0 and digits % 10 == 0 {
     shortest_rounds(digits / 10, tens + 1, bits)
-    prove pow10(1) == 10
     rounding.rounds_with_zeros(digits / 10, tens + 1, bits, 1)
   }
 }
@@ -375,12 +321,10 @@ pub proof fn is_unique(digits: Int, tens: Int, other: Int, other_tens: Int, bits
   require digits % 10 != 0, other % 10 != 0, tens <= other_tens
   claim digits == other, tens == other_tens
 
-  unfold is_shortest(digits, tens, bits)
-  unfold is_shortest(other, other_tens, bits)
   prove beats(digits, tens, Rival { digits: other, tens: other_tens }, bits)
   prove beats(other, other_tens, Rival { digits, tens }, bits)
+
   unfold beats(digits, tens, Rival { digits: other, tens: other_tens }, bits)
-  unfold beats(other, other_tens, Rival { digits, tens }, bits)
   theirs = other * pow10(other_tens - tens)
   if tens < other_tens { ends_in_zero(other, other_tens - tens) }
   if theirs != digits {
@@ -390,10 +334,7 @@ pub proof fn is_unique(digits: Int, tens: Int, other: Int, other_tens: Int, bits
     between = if digits < theirs { digits + 1 } else { digits - 1 }
     rounding.rounds_with_zeros(other, other_tens, bits, other_tens - tens)
     rounding.rounds_between(min(digits, theirs), between, max(digits, theirs), tens, bits)
-    prove between / 10 == digits / 10
-    prove length(between) == length(digits)
     prove beats(digits, tens, Rival { digits: between, tens }, bits)
-    unfold beats(digits, tens, Rival { digits: between, tens }, bits)
     rounding.compare_grows(
       digits + min(between, theirs),
       digits + max(between, theirs),

@@ -48,11 +48,11 @@ proof fn estimate_is_near(value: Binary, factor: Int, count: Int) {
 
   scale_is_right(value, false)
   rounding.keeps_order(factor * 10 * r.step, r.gap * (1 << 132), value.significand)
-  rounding.keeps_order(r.gap * (1 << 132), (factor + 16) * 10 * r.step, value.significand)
   rounding.keeps_order(count * (1 << 68), factor * value.significand, r.step)
   rounding.keeps_order((factor + 16) * value.significand, (count + 2) * (1 << 68), r.step)
 }
 
+// Each of the estimate's three answers is the shortest, if no comparison was within the margin.
 proof fn margin_is_enough(r: Ruler, whole: Int, fraction: u64, reach: u64, tenths: Int) {
   spec holds_above = fraction + reach >= 1 << 64
   spec picked = whole * 10 + if holds_above { 10 } else if fraction < reach { 0 } else { tenths }
@@ -69,23 +69,18 @@ proof fn margin_is_enough(r: Ruler, whole: Int, fraction: u64, reach: u64, tenth
 
   rounding.keeps_order(0, fraction, r.step)
   rounding.keeps_order(fraction, 1 << 64, r.step)
-  rounding.keeps_order(1 << 52, r.value.significand, r.gap)
   rounding.keeps_order(r.value.significand, 1 << 53, r.gap)
-  rounding.keeps_order(whole, smallest_of_sixteen / 10, r.step)
-  rounding.keeps_order(whole, 10 * smallest_of_sixteen - 1, r.step)
-  if holds_above {
-    rounding.keeps_order((1 << 64) + margin, Int(fraction) + reach, r.step)
-  } else if fraction < reach {
+  if fraction < reach {
     rounding.keeps_order(Int(fraction) + margin, reach, r.step)
-  } else {
+  } else if not holds_above {
     rounding.keeps_order(Int(fraction) + reach, (1 << 64) - margin, r.step)
     rounding.keeps_order(Int(reach) + margin, fraction, r.step)
     error = Int(fraction) * 10 - tenths * (1 << 64)
     rounding.keeps_order(error, half - margin, r.step)
     rounding.keeps_order(-error, half - margin, r.step)
+
+    // The tenths are less than half a step from the double, so they're the closest, and inside.
     prove r.midpoint(picked) > 0, r.midpoint(picked - 1) < 0, r.holds(picked)
-    prove not r.holds(whole * 10), not r.holds(whole * 10 + 10)
-    prove 1 <= tenths <= 9
   }
 
   brevity.pick_is_shortest(r, picked)
@@ -127,17 +122,8 @@ proof fn none_is_nearer(
 
   claim its_miss == 0 or its_miss.abs() > tolerance
 
-  unfold misses_widely(earlier, earlier_miss, later, miss, tolerance)
-  if miss == 0 or later > quarter_limit {
-    rounding.keeps_order(x, 0, earlier)
-    rounding.keeps_order(y, 0, later)
-    rounding.keeps_order(y, 1, later)
-    rounding.keeps_order(x, 1, earlier_miss)
-    rounding.keeps_order(x, -1, earlier_miss)
-    rounding.keeps_order(y, 0, miss)
-  } else {
+  if miss > 0 and later <= quarter_limit {
     times = earlier_miss / miss
-    prove earlier_miss % miss == earlier_miss - times * miss
     none_is_nearer(
       later,
       miss,
@@ -188,6 +174,7 @@ proof fn scale_is_right(value: Binary, is_lopsided: Bool) {
   every_scale_is_right(value.exponent, is_lopsided)
 }
 
+// What scale_to_odd works out, in numbers of any size.
 spec fn to_odd(n: Int, factor: Int) -> Int {
   whole = factor * n / (1 << 128)
   if factor * n % (1 << 128) > n and whole % 2 == 0 { whole + 1 } else { whole }
@@ -214,11 +201,11 @@ proof fn scales_exactly(twos: Exponent, is_lopsided: Bool, quarters: Int, rounde
   claim is_rounded_to_odd(rounded, quarters * brevity.gap(twos, tens), brevity.step(twos, tens))
 
   every_scale_is_right(twos, is_lopsided)
-  prove quarters << shift == quarters * pow2(shift) by { cases shift }
-  prove pow2(128) == 1 << 128
+  prove quarters << shift == quarters * pow2(shift)
   error_is_harmless(quarters, entry, pow2(shift), brevity.step(twos, tens), brevity.gap(twos, tens))
 }
 
+// An entry that's rounded up gives the same answer as the exact fraction gap / step.
 proof fn error_is_harmless(quarters: Int, entry: Int, lift: Int, step: Int, gap: Int) {
   spec n = quarters * lift
   spec tolerance = step * lift * quarter_limit / (1 << 128)
@@ -229,22 +216,14 @@ proof fn error_is_harmless(quarters: Int, entry: Int, lift: Int, step: Int, gap:
 
   claim is_rounded_to_odd(to_odd(n, entry + 1), quarters * gap, step)
 
-  unfold is_rounded_to_odd(to_odd(n, entry + 1), quarters * gap, step)
   whole = (entry + 1) * n / (1 << 128)
   rest = (entry + 1) * n % (1 << 128)
-  miss = quarters * gap - whole * step
-  rounding.keeps_order(entry * lift * step, gap * (1 << 128), quarters)
   rounding.keeps_order(gap * (1 << 128), (entry + 1) * lift * step, quarters)
-  rounding.keeps_order((entry + 1) * n, whole * (1 << 128) + rest, step)
-  prove (rest - n) * step <= miss * (1 << 128) < rest * step
   rounding.keeps_order(rest, n, step)
-  rounding.keeps_order(0, rest, step)
-  rounding.keeps_order(rest, 1 << 128, step)
-  if rest <= n {
-    rounding.keeps_order(quarters, quarter_limit, step * lift)
-    prove miss.abs() <= tolerance
-    none_is_nearer(0, step, 1, gap, tolerance, whole, quarters)
-  }
+
+  // A remainder above n is too large to be only the error. A smaller one could hide a near miss,
+  // but there are none.
+  if rest <= n { none_is_nearer(0, step, 1, gap, tolerance, whole, quarters) }
 }
 
 // A number that's rounded to odd compares with an even one as the exact number does.
@@ -252,11 +231,6 @@ proof fn compares_exactly(rounded: Int, top: Int, bottom: Int, half_of: Int) {
   require is_rounded_to_odd(rounded, top, bottom), bottom > 0
   claim (rounded < 2 * half_of) == (top < 2 * half_of * bottom)
   claim (rounded > 2 * half_of) == (top > 2 * half_of * bottom)
-
-  unfold is_rounded_to_odd(rounded, top, bottom)
-  rounding.keeps_order(rounded, 2 * half_of, bottom)
-  rounding.keeps_order(rounded + 1, 2 * half_of, bottom)
-  rounding.keeps_order(rounded - 1, 2 * half_of, bottom)
 }
 
 spec fn are_quarters(r: Ruler, lower_end: Int, middle: Int, upper_end: Int) -> Bool {
@@ -276,8 +250,6 @@ proof fn holds_by_quarters(r: Ruler, lower_end: Int, middle: Int, upper_end: Int
   claim if 4 * n <= middle { r.holds(n) == (lower_end + odd <= 4 * n) }
   claim if 4 * n > middle { r.holds(n) == (4 * n <= upper_end - odd) }
 
-  compares_exactly(lower_end, (quarters - r.reach_down()) * r.gap, r.step, 2 * n)
-  compares_exactly(middle, quarters * r.gap, r.step, 2 * n)
   compares_exactly(upper_end, (quarters + 2) * r.gap, r.step, 2 * n)
 }
 
@@ -306,10 +278,6 @@ proof fn quarters_decide(r: Ruler, lower_end: Int, middle: Int, upper_end: Int) 
 
   count = Int(r.value.significand)
   exact = 4 * count * r.gap
-  rounding.keeps_order(1, count, r.gap)
-  rounding.keeps_order(count, 1 << 53, r.gap)
-  compares_exactly(upper_end, (4 * count + 2) * r.gap, r.step, 0)
-  compares_exactly(lower_end, (4 * count - r.reach_down()) * r.gap, r.step, 1 << 59)
   compares_exactly(middle, exact, r.step, 190 * smallest_of_sixteen)
   holds_by_quarters(r, lower_end, middle, upper_end, ten_below)
   holds_by_quarters(r, lower_end, middle, upper_end, ten_below + 10)
@@ -318,10 +286,6 @@ proof fn quarters_decide(r: Ruler, lower_end: Int, middle: Int, upper_end: Int) 
     compares_exactly(middle, exact, r.step, 2 * below)
     compares_exactly(middle, exact, r.step, 2 * below + 1)
     compares_exactly(middle, exact, r.step, 2 * below + 2)
-    rounding.keeps_order(count, below, r.step)
-    rounding.keeps_order(count, below + 1, r.step)
-    prove r.holds(picked)
-    prove picked % 10 != 0, picked / 10 * 10 == ten_below
   }
 
   brevity.pick_is_shortest(r, picked)

@@ -16,11 +16,7 @@ spec fn is_scale_right(binade: Binade) -> Bool {
     and (scale.exponent > -19 or scale.width * (1 << 52) >= 1_000_000_000_000_000 * (1 << 64))
 }
 
-proof fn scale_is_right(binade: Binade) {
-  claim is_scale_right(binade)
-
-  prove every each in 0..field_count { is_scale_right(each) }
-}
+proof fn scale_is_right(binade: Binade) { claim is_scale_right(binade) }
 
 // An odd multiple of a width has no more factors of two than the width, so no end of an interval is
 // a whole number.
@@ -28,8 +24,6 @@ proof fn ends_are_not_whole(significand: Int, width: Int, whole: Int, bits: Int)
   require 0 < width < pow2(bits)
   decreases max(bits, 0)
   claim (2 * significand + 1) * width != whole * pow2(bits)
-
-  prove whole * pow2(bits) == 2 * (whole * pow2(bits - 1))
 
   if width % 2 == 0 { ends_are_not_whole(significand, width / 2, whole, bits - 1) }
 }
@@ -61,7 +55,6 @@ proof fn product_decides(
   value = binary.Binary { significand, exponent: twos_of(binade) }
   r = Ruler { value, tens: scale.exponent - 1, step: 1 << 64, gap: 10 * scale.width }
   rounding.keeps_order(1 << 52, significand, scale.width)
-  rounding.keeps_order(significand, (1 << 53) - 1, scale.width)
   prove pow2(65) == 1 << 65
   ends_are_not_whole(significand, scale.width, whole, 65)
   ends_are_not_whole(significand - 1, scale.width, whole, 65)
@@ -70,13 +63,15 @@ proof fn product_decides(
   fraction = significand * scale.width - whole * (1 << 64)
   prove fraction == past_whole - scale.width / 2
   prove fraction == 2048 * (significand * scale.factor - whole * (1 << 53))
+
+  // A power of two is a whole number here, so its shorter reach downward doesn't matter.
   prove significand != 1 << 52 or fraction == 0
   if has_last {
-    prove past_whole +% scale.rounding == (fraction + tilted_twentieth) % (1 << 64)
     prove fraction + tilted_twentieth < 1 << 64
     tilt_breaks_ties(fraction / 2048, tenths)
+
+    // The nearest tenth is in the interval, and the whole numbers on either side of it aren't.
     prove r.holds(whole * 10 + tenths), not r.holds(whole * 10), not r.holds(whole * 10 + 10)
-    prove 1 <= tenths <= 9
     brevity.pick_is_shortest(r, whole * 10 + tenths)
   } else {
     brevity.pick_is_shortest(r, whole * 10)
@@ -88,8 +83,4 @@ proof fn tilt_breaks_ties(fraction: Int, tenths: Int) {
   require 0 <= fraction < 1 << 53,
     tenths == (fraction * 2048 + tilted_twentieth) * tilted_ten / (1 << 120)
   claim 2 * (10 * fraction - tenths * (1 << 53)).abs() <= (1 << 53) - tenths % 2
-
-  prove 0 <= tenths <= 10
-
-  cases tenths
 }

@@ -31,13 +31,6 @@ spec fn is_scale(plan: LongPlan, places: Int, sign: Int) -> Bool {
     and plan.base == sign * (1 << 63) + rounding.packed(0, powers.floor_log2_pow10(-places) + 11)
 }
 
-proof fn divides(text: [u8], digits: Int, divisor: F64) {
-  require is_fraction(text, digits, divisor)
-  claim is_right(text, F64(digits) / divisor)
-
-  rounding.divides(digits, grammar.places(text), divisor)
-}
-
 // Which of a text's bytes is loaded into a lane. This is the text's size if none is.
 spec fn offset(lane: Int, size: Int) -> Int {
   if lane >= 16 { return size }
@@ -115,8 +108,6 @@ spec fn lanes_value(digits: Row, count: Int) -> Int {
 proof fn adds_up(digits: Row) {
   claim lanes_value(digits, 8) == rows.eight_at(digits, 0)
   claim lanes_value(digits, 16) == rows.eight_at(digits, 0) * 100_000_000 + rows.eight_at(digits, 8)
-
-  unfold lanes_value(digits, 16) 17
 }
 
 // If all that was picked is digits, so are all those bytes, and they spell the same number.
@@ -134,17 +125,10 @@ proof fn picks_the_digits(text: [u8], row: Row, picks: [u8], digits: Row, point:
   claim number_in(text[..end]) == lanes_value(digits, picks.size)
 
   count = remaining(sign, point, end)
-  prove count > 0
-  prove every at in sign..end {
-    at == point or text[at] == digits[picks.size - remaining(at, point, end)] + 48
-  }
 
   prove every k in 0..picks.size - count + 1 { lanes_value(digits, k) == 0 }
-  prove number_in(text[..sign]) == 0
   prove every at in sign..end + 1 {
     number_in(text[..at]) == lanes_value(digits, picks.size - remaining(at, point, end))
-  } by {
-    if at > sign { grammar.one_more_byte(text, at - 1) }
   }
 }
 
@@ -155,18 +139,14 @@ proof fn ends_in_eight_digits(text: [u8], digits: Row) {
 
   claim grammar.are_digits(text, start, text.size)
   claim number_in(text) == number_in(text[..start]) * 100_000_000 + rows.eight_at(digits, 0)
-
-  prove every at in start..text.size { text[at] == digits[at - start] + 48 }
-  grammar.eight_more_digits(text, start)
 }
 
 proof fn is_all_read(text: [u8], point: Int) {
   require grammar.has_form(text, point, text.size)
   claim is_plain(text), grammar.places(text) == max(text.size - point - 1, 0)
-
-  grammar.reads_form(text, point, text.size)
 }
 
+// The number is from `product` up to 2 more. The rounding test keeps both ties out of that range.
 proof fn ten_bits_are_enough(
   digits: u64,
   power: powers.Power,
@@ -188,10 +168,8 @@ proof fn ten_bits_are_enough(
   lifted = digits <<% zeros
   entry = powers.scaled(power)
   full = entry.value() * lifted
-  powers.entry_is_right(power)
   nearest.lifts_to_the_top(digits, zeros)
   nearest.product_is_near(digits, power, zeros, full)
-  rounding.keeps_order(entry.low, u64.max_value(), lifted)
   rounding.keeps_order(1 << 63, entry.high, lifted)
   low = product * (1 << 128)
   high = (product + 2) * (1 << 128)

@@ -22,16 +22,6 @@ pub proof fn skips_only_digits(text: [u8], from: Int) {
   if is_digit(byte_at(text, from)) { skips_only_digits(text, from + 1) }
 }
 
-pub proof fn one_more_byte(text: [u8], at: Int) {
-  require 0 <= at < text.size
-  claim number_in(text[..at + 1])
-    == if is_digit(text[at]) {
-      number_in(text[..at]) * 10 + (text[at] - 48)
-    } else {
-      number_in(text[..at])
-    }
-}
-
 // Digits that follow a number move it up.
 pub proof fn splits_at(text: [u8], at: Int) {
   require are_digits(text, at, text.size)
@@ -42,8 +32,6 @@ pub proof fn splits_at(text: [u8], at: Int) {
   if at < text.size {
     shorter = text[..text.size - 1]
     splits_at(shorter, at)
-    prove shorter[..at] == text[..at], shorter[at..] == text[at..][..text.size - at - 1]
-    prove pow10(text.size - at) == 10 * pow10(shorter.size - at)
   }
 }
 
@@ -57,15 +45,6 @@ pub proof fn eight_more_digits(text: [u8], at: Int) {
   require are_digits(text, at, at + 8)
   claim number_in(text[..at + 8])
     == number_in(text[..at]) * 100_000_000 + eight_digits(k => byte_at(text, at + k) - 48)
-
-  one_more_byte(text, at)
-  one_more_byte(text, at + 1)
-  one_more_byte(text, at + 2)
-  one_more_byte(text, at + 3)
-  one_more_byte(text, at + 4)
-  one_more_byte(text, at + 5)
-  one_more_byte(text, at + 6)
-  one_more_byte(text, at + 7)
 }
 
 // The digits on both sides of the point make one number.
@@ -78,13 +57,9 @@ pub proof fn joins_the_digits(text: [u8], whole: [u8], fraction: [u8]) {
   start = after_sign(text, 0)
   middle = point(text)
   end = digits_end(text)
-  skips_only_digits(text, start)
   splits_at(text[..middle], start)
   prove number_in(text[..start]) == 0
-  prove number_in(text[..middle]) == number_in(whole)
   if middle < end {
-    skips_only_digits(text, middle + 1)
-    one_more_byte(text, middle)
     splits_at(text[..end], middle + 1)
     splits_at(whole + fraction, whole.size)
   }
@@ -96,13 +71,6 @@ pub proof fn size_of_number(text: [u8], first: Int) {
   claim number_in(text) == number_in(text[first..]), number_in(text) < pow10(text.size - first)
   claim if first < text.size and text[first] != '0' {
     number_in(text) >= pow10(text.size - first - 1)
-  }
-
-  splits_at(text, first)
-  if first < text.size {
-    one_more_byte(text, first)
-    splits_at(text, first + 1)
-    rounding.keeps_order(1, number_in(text[..first + 1]), pow10(text.size - first - 1))
   }
 }
 
@@ -127,10 +95,7 @@ pub proof fn reads_form(text: [u8], middle: Int, end: Int) {
   require has_form(text, middle, end), end == text.size or text[end] is 'e' | 'E'
   claim point(text) == middle, digits_end(text) == end, has_digits(text)
 
-  prove after_sign(text, 0) == sign(text)
-
   skips_digits(text, sign(text), middle)
-  if middle < end { skips_digits(text, middle + 1, end) }
 }
 
 pub proof fn number_is_bounded(text: [u8]) {
@@ -147,11 +112,7 @@ pub proof fn has_no_other_bytes(text: [u8]) {
     is_digit(text[at]) or text[at] is '+' | '-' | '.' | 'e' | 'E'
   }
 
-  skips_only_digits(text, after_sign(text, 0))
   if point(text) < digits_end(text) { skips_only_digits(text, point(text) + 1) }
-  if digits_end(text) < text.size {
-    skips_only_digits(text, after_sign(text, digits_end(text) + 1))
-  }
 }
 
 pub proof fn has_one_reading(text: [u8], one: u64, other: u64) {

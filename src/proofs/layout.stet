@@ -6,8 +6,6 @@ part of layout
 proof fn has_its_length(number: Digits) {
   require number.is_valid()
   claim brevity.length(number.value()) == 17 - Int(number.is_short())
-
-  unfold brevity.length(number.value()) 17
 }
 
 // What's written for a double's shortest digits is its text.
@@ -92,12 +90,7 @@ proof fn quad_is_right(n: Int, from: Int) {
   claim bytes[0] == 48 + spelling.digit(n, from), bytes[1] == 48 + spelling.digit(n, from + 1)
   claim bytes[2] == 48 + spelling.digit(n, from + 2), bytes[3] == 48 + spelling.digit(n, from + 3)
 
-  prove every each in 0..2500 { is_quad_right(each) }
-  prove every each in 2500..5000 { is_quad_right(each) }
-  prove every each in 5000..7500 { is_quad_right(each) }
-  prove every each in 7500..10_000 { is_quad_right(each) }
   prove is_quad_right(spelling.dropped(n, from) % 10_000)
-  drops_four(n, from)
 }
 
 // The row has all of a number's digits but the last.
@@ -118,13 +111,9 @@ proof fn finds_the_zeros(number: Digits, row: [u8; 16], nonzero: u32) {
 
   n = number.value()
   top = 16 - Int(number.is_short())
-  has_its_length(number)
-  spelling.drops_all(n, top)
-  is_in_lane(number, top)
   prove row[top - 1] > '0'
   prove count <= top, count == 0 or row[count - 1] > '0', (count == 0) == number.has_last
   prove every k in 0..16 { k + 1 >= count or row[k] <= '0' }
-  if count > 0 { is_in_lane(number, count) }
   prove every k in 0..count { spelling.digit(n, k) == 0 } by {
     if k > 0 { is_in_lane(number, k) }
   }
@@ -189,20 +178,7 @@ proof fn fills_the_byte(
   claim fill(byte, row) == spelling.plain_byte(number.value(), tens, sign, at)
 
   has_its_length(number)
-  unfold is_marked(byte, at, number.place(), sign, number.is_short())
   middle = spelling.point(number.place(), sign)
   index = spelling.place_at(at, middle) - tens
-  prove row[0] >= '0', row[13] >= '0', row[14] >= '0'
-  if at >= sign and at != middle {
-    prove index >= 0
-    if index > 16 - Int(number.is_short()) {
-      spelling.drops_all(number.value(), index)
-    } else if index > 0 {
-      is_in_lane(number, index)
-      prove byte & 15 == index - 1
-    } else {
-      prove number.last == spelling.digit(number.value(), 0)
-      prove row[shared_lane] == 48 + number.last
-    }
-  }
+  if index > 16 - Int(number.is_short()) { spelling.drops_all(number.value(), index) }
 }

@@ -21,7 +21,6 @@ pub proof fn product_is_near(digits: u64, power: Power, zeros: Int, product: Int
   rounding.keeps_order(1 << 127, entry, lifted)
   rounding.move_twos(1, power, entry, twos + zeros - 128, zeros)
   rounding.move_twos(1, power, entry + 1, twos + zeros - 128, zeros)
-  rounding.compare_from_below(digits, power, product, twos - 128, entry * pow2(zeros), 1)
   rounding.compare_from_above(
     digits,
     power,
@@ -35,8 +34,6 @@ pub proof fn product_is_near(digits: u64, power: Power, zeros: Int, product: Int
 pub proof fn lifts_to_the_top(digits: u64, zeros: Int) {
   require digits > 0, zeros == digits.leading_zeros()
   claim zeros < 64, digits <<% zeros >= 1 << 63, digits <<% zeros == digits * pow2(zeros)
-
-  cases zeros
 }
 
 // A number that's at least this product has all 53 bits at the exponent that goes with it.
@@ -48,7 +45,6 @@ pub proof fn has_hidden_bit(digits: Int, tens: Int, product: Int, twos: Int, exp
   shift = exponent - twos + 127
   prove pow2(137) == 1 << 137, pow2(138) == 1 << 138
   rounding.move_twos(digits, tens, 1 << 53, exponent - 1, shift)
-  rounding.compare_grows(digits, digits, tens, product, (1 << 53) * pow2(shift), twos - 128)
 }
 
 // If a number is from `low` up to `high`, in units of 2^twos, and no tie is, then it's decided.
@@ -72,8 +68,6 @@ pub proof fn rounds_from_bounds(
 
   rounding.move_twos(digits, tens, 2 * significand - 1, exponent - 1, exponent - 1 - twos)
   rounding.move_twos(digits, tens, 2 * significand + 1, exponent - 1, exponent - 1 - twos)
-  rounding.compare_grows(digits, digits, tens, low, (2 * significand - 1) * half, twos)
-  rounding.compare_grows(digits, digits, tens, (2 * significand + 1) * half, high, twos)
   rounding.rounds_to_packed(digits, tens, significand, exponent)
 }
 
@@ -147,11 +141,6 @@ proof fn fits_in_a_word(numeral: Numeral, first: Int) {
   pow10_grows(all.size - first, word_digits)
 }
 
-proof fn power_is_exact(n: Int) {
-  require 0 <= n < exact_powers.size
-  claim n <= 22, rounding.is_power_of_ten(exact_powers[n], n), exact_powers[n].bits() < 1 << 63
-}
-
 // The big numbers' claims have powers of their own.
 proof fn same_powers(n: Int) {
   decreases n.abs()
@@ -167,8 +156,6 @@ proof fn as_fraction(digits: Int, tens: Int, count: Int, twos: Int) {
 
   claim compare(digits, tens, count, twos)
     == if left < right { -1 } else if left == right { 0 } else { 1 }
-
-  unfold compare(digits, tens, count, twos)
 }
 
 proof fn first_bit_is_near(digits: Int, tens: Int, top_bits: Int, bottom_bits: Int) {
@@ -184,18 +171,11 @@ proof fn first_bit_is_near(digits: Int, tens: Int, top_bits: Int, bottom_bits: I
   claim compare(digits, tens, 1, top_bits - bottom_bits + 1) < 0
 
   rounding.keeps_order(1, digits, pow10(tens))
-  same_powers(top_bits)
   same_powers(top_bits - 1)
   same_powers(bottom_bits)
   same_powers(bottom_bits - 1)
-  prove top_bits > 0, bottom_bits > 0
-  low = top_bits - bottom_bits - 1
-  as_fraction(digits, tens, 1, low)
   quotient_of_powers(top_bits - 1, bottom_bits)
-  rounding.keeps_order(pow2(top_bits - 1), top, pow2(-low))
-  rounding.keeps_order(bottom, pow2(bottom_bits), pow2(low))
   high = top_bits - bottom_bits + 1
-  as_fraction(digits, tens, 1, high)
   quotient_of_powers(top_bits, bottom_bits - 1)
   rounding.keeps_order(top, pow2(top_bits), pow2(-high))
   rounding.keeps_order(pow2(bottom_bits - 1), bottom, pow2(high))
@@ -204,8 +184,6 @@ proof fn first_bit_is_near(digits: Int, tens: Int, top_bits: Int, bottom_bits: I
 proof fn quotient_of_powers(a: Int, b: Int) {
   require a >= 0, b >= 0
   claim pow2(a) * pow2(b - a) == pow2(b) * pow2(a - b)
-
-  if a >= b { pow2_of_sum(b, a - b) } else { pow2_of_sum(a, b - a) }
 }
 
 // `first` is the place of a number's first bit.
@@ -215,19 +193,9 @@ proof fn has_53_bits(digits: Int, tens: Int, first: Int, exponent: Int) {
   claim exponent == min_exponent or compare(digits, tens, 1 << 53, exponent - 1) >= 0
   claim compare(digits, tens, 1 << 53, exponent) < 0
 
-  prove pow2(53) == 1 << 53
-
   rounding.move_twos(digits, tens, 1, first, 53)
   rounding.move_twos(digits, tens, 1, first + 1, 53)
   rounding.move_twos(digits, tens, 1 << 53, exponent, exponent - first + 52)
-  rounding.compare_grows(
-    digits,
-    digits,
-    tens,
-    (1 << 53) * pow2(exponent - first + 52),
-    1 << 53,
-    first - 52,
-  )
 }
 
 proof fn rounds_by_remainder(digits: Int, tens: Int, exponent: Int, quotient: Int, remainder: Int) {
@@ -243,11 +211,8 @@ proof fn rounds_by_remainder(digits: Int, tens: Int, exponent: Int, quotient: In
   claim rounds_to(digits, tens, rounding.packed(quotient + Int(goes_up), exponent))
 
   significand = quotient + Int(goes_up)
-  as_fraction(digits, tens, 1 << 53, exponent)
   rounding.keeps_order(1 << 53, quotient, divisor)
   rounding.compare_doubled(digits, tens, 1 << 52, exponent)
-  as_fraction(digits, tens, 1 << 52, exponent)
-  rounding.keeps_order(quotient + 1, 1 << 52, divisor)
   halves_as_fraction(digits, tens, 2 * significand - 1, exponent)
   halves_as_fraction(digits, tens, 2 * significand + 1, exponent)
   rounding.rounds_to_packed(digits, tens, significand, exponent)
@@ -259,10 +224,6 @@ proof fn halves_as_fraction(digits: Int, tens: Int, halves: Int, twos: Int) {
 
   claim compare(digits, tens, halves, twos - 1)
     == if left < right { -1 } else if left == right { 0 } else { 1 }
-
-  rounding.compare_scaled(digits, tens, halves, twos - 1, 2)
-  rounding.compare_doubled(2 * digits, tens, halves, twos)
-  as_fraction(2 * digits, tens, halves, twos)
 }
 
 spec fn decisive(all: [u8]) -> [u8] {
@@ -270,7 +231,7 @@ spec fn decisive(all: [u8]) -> [u8] {
   if number_in(all[size..]) > 0 { all[..size] + ['1'] } else { all[..size] }
 }
 
-// `place` is that of the first digit.
+// A number rounds as its decisive digits do. `place` is that of the first digit.
 proof fn decisive_digits_are_enough(all: [u8], kept: [u8], place: Int, bits: Int) {
   require are_digits(all, 0, all.size), all.size > 0, all[0] != '0', kept == decisive(all)
   require place <= max_place, rounds_to(number_in(kept), place + 1 - kept.size, bits)
@@ -284,11 +245,8 @@ proof fn decisive_digits_are_enough(all: [u8], kept: [u8], place: Int, bits: Int
     rounding.rounds_with_zeros(leading, tens, bits, all.size - size)
   } else {
     grammar.size_of_number(all[..size], 0)
-    prove kept[..size] == all[..size]
     prove number_in(kept) == leading * 10 + 1
     rounding.rounds_within_range(number_in(kept), tens - 1, bits)
-    unfold rounds_to(number_in(kept), tens - 1, bits)
-    unfold rounds_to(number_in(all), place + 1 - all.size, bits)
     prove pow10(1) == 10
     same_side_of_tie(leading, tens, 1, 1, bits)
     same_side_of_tie(leading, tens, number_in(all[size..]), all.size - size, bits)
@@ -401,7 +359,6 @@ pub proof fn completes(text: [u8], digits: Int, tens: Int, magnitude: u64, bits:
   }
 
   limit_is_harmless(text, magnitude)
-  rounding.rounds_within_range(digits, tens, magnitude)
   if magnitude <= infinity_bits {
     prove bits == grammar.sign(text) * (1 << 63) + magnitude
     prove F64.from_bits(bits).bits() == bits

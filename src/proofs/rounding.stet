@@ -15,8 +15,6 @@ pub proof fn compare_from_below(
   claim if digits * top >= count * bottom { compare(digits, tens, count, twos) >= 0 }
   claim if digits * top > count * bottom { compare(digits, tens, count, twos) > 0 }
 
-  unfold compare(bottom, tens, top, twos)
-  unfold compare(digits, tens, count, twos)
   chain(digits, count, top, bottom, pow10(tens) * pow2(-twos), pow2(twos) * pow10(-tens))
 }
 
@@ -36,8 +34,6 @@ pub proof fn compare_from_above(
     compare(digits, tens, count, twos) < 0
   }
 
-  unfold compare(bottom, tens, top, twos)
-  unfold compare(digits, tens, count, twos)
   chain(digits, -count, -top, bottom, -(pow10(tens) * pow2(-twos)), pow2(twos) * pow10(-tens))
 }
 
@@ -49,10 +45,6 @@ proof fn chain(digits: Int, count: Int, top: Int, bottom: Int, a: Int, b: Int) {
   claim if digits * top >= count * bottom and digits > 0 and bottom * a > top * b {
     digits * a > count * b
   }
-
-  keeps_order(top * b, bottom * a, digits)
-  keeps_order(count * bottom, digits * top, b)
-  keeps_order(digits * a, count * b, bottom)
 }
 
 // Multiplying by a positive number keeps two numbers in order.
@@ -65,38 +57,12 @@ pub proof fn keeps_order(a: Int, b: Int, factor: Int) {
   }
 }
 
-// Multiplying both sides by one number doesn't change how they compare.
-pub proof fn compare_scaled(digits: Int, tens: Int, count: Int, twos: Int, factor: Int) {
-  require factor > 0
-  claim compare(digits * factor, tens, count * factor, twos) == compare(digits, tens, count, twos)
-
-  unfold compare(digits * factor, tens, count * factor, twos)
-  unfold compare(digits, tens, count, twos)
-  keeps_order(digits * (pow10(tens) * pow2(-twos)), count * (pow2(twos) * pow10(-tens)), factor)
-}
-
 pub proof fn compare_doubled(digits: Int, tens: Int, count: Int, twos: Int) {
   claim compare(digits, tens, 2 * count, twos - 1) == compare(digits, tens, count, twos)
-
-  unfold compare(digits, tens, 2 * count, twos - 1)
-  unfold compare(digits, tens, count, twos)
-  if twos > 0 {
-    prove pow2(twos) == 2 * pow2(twos - 1), pow2(-twos) == 1, pow2(-(twos - 1)) == 1
-  } else {
-    prove pow2(-(twos - 1)) == 2 * pow2(-twos), pow2(twos) == 1, pow2(twos - 1) == 1
-  }
 }
 
 pub proof fn compare_tenfold(digits: Int, tens: Int, count: Int, twos: Int) {
   claim compare(10 * digits, tens - 1, count, twos) == compare(digits, tens, count, twos)
-
-  unfold compare(10 * digits, tens - 1, count, twos)
-  unfold compare(digits, tens, count, twos)
-  if tens > 0 {
-    prove pow10(tens) == 10 * pow10(tens - 1), pow10(-tens) == 1, pow10(-(tens - 1)) == 1
-  } else {
-    prove pow10(-(tens - 1)) == 10 * pow10(-tens), pow10(tens) == 1, pow10(tens - 1) == 1
-  }
 }
 
 // A power of two can move from the exponent to the count.
@@ -108,7 +74,6 @@ pub proof fn move_twos(digits: Int, tens: Int, count: Int, twos: Int, n: Int) {
   if n > 0 {
     move_twos(digits, tens, count, twos, n - 1)
     compare_doubled(digits, tens, count * pow2(n - 1), twos - n + 1)
-    prove count * pow2(n) == 2 * (count * pow2(n - 1))
   }
 }
 
@@ -121,7 +86,6 @@ pub proof fn move_tens(digits: Int, tens: Int, count: Int, twos: Int, n: Int) {
   if n > 0 {
     move_tens(digits, tens, count, twos, n - 1)
     compare_tenfold(digits * pow10(n - 1), tens - n + 1, count, twos)
-    prove digits * pow10(n) == 10 * (digits * pow10(n - 1))
   }
 }
 
@@ -132,11 +96,6 @@ pub proof fn compare_grows(digits: Int, more: Int, tens: Int, count: Int, fewer:
   claim if digits < more or fewer < count {
     compare(digits, tens, count, twos) < 0 or compare(more, tens, fewer, twos) > 0
   }
-
-  unfold compare(digits, tens, count, twos)
-  unfold compare(more, tens, fewer, twos)
-  keeps_order(digits, more, pow10(tens) * pow2(-twos))
-  keeps_order(fewer, count, pow2(twos) * pow10(-tens))
 }
 
 // The bits of significand * 2^exponent.
@@ -154,15 +113,6 @@ pub spec fn is_normalized(significand: Int, exponent: Int) -> Bool {
 pub proof fn units_of_packed(significand: Int, exponent: Int) {
   require is_normalized(significand, exponent)
   claim units(packed(significand, exponent)) == significand * pow2(exponent + 1074)
-
-  bits = packed(significand, exponent)
-  unfold units(bits)
-  if significand == 1 << 53 {
-    prove bits / (1 << 52) == exponent + 1076, bits % (1 << 52) == 0
-    prove pow2(exponent + 1075) == 2 * pow2(exponent + 1074)
-  } else if significand >= 1 << 52 {
-    prove bits / (1 << 52) == exponent + 1075, bits % (1 << 52) == significand - (1 << 52)
-  }
 }
 
 // The next double is one step of this one's exponent away.
@@ -171,7 +121,6 @@ pub proof fn halfway_above(digits: Int, tens: Int, significand: Int, exponent: I
   claim compare_halfway(digits, tens, packed(significand, exponent))
     == compare(digits, tens, 2 * significand + 1, exponent - 1)
 
-  units_of_packed(significand, exponent)
   units_of_packed(significand + 1, exponent)
   move_twos(digits, tens, 2 * significand + 1, exponent - 1, exponent + 1074)
 }
@@ -181,13 +130,7 @@ pub proof fn units_grow(low: Int, high: Int) {
   decreases high - low
   claim units(low) + (high - low) <= units(high)
 
-  if low < high {
-    units_grow(low, high - 1)
-    steps = max((high - 1) / (1 << 52) - 1, 0)
-    significand = high - 1 - steps * (1 << 52)
-    units_of_packed(significand, steps - 1074)
-    units_of_packed(significand + 1, steps - 1074)
-  }
+  if low < high { units_grow(low, high - 1) }
 }
 
 // A decimal rounds to only one double.
@@ -195,8 +138,6 @@ pub proof fn rounding_is_unique(digits: Int, tens: Int, one: Int, other: Int) {
   require rounds_to(digits, tens, one), rounds_to(digits, tens, other)
   claim one == other
 
-  unfold rounds_to(digits, tens, one)
-  unfold rounds_to(digits, tens, other)
   low = min(one, other)
   high = max(one, other)
   if low + 1 < high {
@@ -218,8 +159,6 @@ pub proof fn rounds_with_zeros(digits: Int, tens: Int, bits: Int, zeros: Int) {
   require zeros >= 0
   claim rounds_to(digits * pow10(zeros), tens - zeros, bits) == rounds_to(digits, tens, bits)
 
-  unfold rounds_to(digits * pow10(zeros), tens - zeros, bits)
-  unfold rounds_to(digits, tens, bits)
   move_tens(digits, tens, units(bits - 1) + units(bits), -1075, zeros)
   move_tens(digits, tens, units(bits) + units(bits + 1), -1075, zeros)
 }
@@ -230,12 +169,6 @@ pub proof fn rounds_between(low: Int, digits: Int, high: Int, tens: Int, bits: I
   claim rounds_to(digits, tens, bits)
 
   unfold rounds_to(low, tens, bits)
-  unfold rounds_to(digits, tens, bits)
-  unfold rounds_to(high, tens, bits)
-  below = units(bits - 1) + units(bits)
-  above = units(bits) + units(bits + 1)
-  compare_grows(low, digits, tens, below, below, -1075)
-  compare_grows(digits, high, tens, above, above, -1075)
 }
 
 // A decimal rounds to a significand that's within half a step, if the exponent is the decimal's
@@ -248,14 +181,9 @@ pub proof fn rounds_to_packed(digits: Int, tens: Int, significand: Int, exponent
   claim rounds_to(digits, tens, packed(significand, exponent))
 
   bits = packed(significand, exponent)
-  unfold rounds_to(digits, tens, bits)
-  prove bits % 2 == significand % 2
-  if significand < 1 << 53 {
-    halfway_above(digits, tens, significand, exponent)
-  } else {
+  if significand == 1 << 53 {
     halfway_above(digits, tens, 1 << 52, exponent + 1)
     compare_doubled(digits, tens, (1 << 53) + 1, exponent)
-    compare_grows(digits, digits, tens, (1 << 54) + 2, (1 << 54) + 1, exponent - 1)
   }
 
   if is_normalized(significand - 1, exponent) {
@@ -263,7 +191,6 @@ pub proof fn rounds_to_packed(digits: Int, tens: Int, significand: Int, exponent
   } else if bits > 0 {
     halfway_above(digits, tens, (1 << 53) - 1, exponent - 1)
     compare_doubled(digits, tens, 1 << 53, exponent - 1)
-    compare_grows(digits, digits, tens, 1 << 54, (1 << 54) - 1, exponent - 2)
   }
 }
 
@@ -272,11 +199,8 @@ pub proof fn rounds_to_infinity(digits: Int, tens: Int, exponent: Int) {
   require exponent > 971, compare(digits, tens, 1 << 53, exponent - 1) >= 0
   claim rounds_to(digits, tens, 0x7ff << 52)
 
-  unfold rounds_to(digits, tens, 0x7ff << 52)
   halfway_above(digits, tens, (1 << 53) - 1, 971)
   move_twos(digits, tens, 1 << 53, exponent - 1, exponent - 971)
-  pow2_grows(1, exponent - 971)
-  compare_grows(digits, digits, tens, (1 << 53) * pow2(exponent - 971), (1 << 54) - 1, 970)
 }
 
 // A number whose first digit is above the place of 10^308 is infinity.
@@ -285,11 +209,9 @@ pub proof fn overflows(digits: Int, tens: Int, size: Int) {
   claim rounds_to(digits, tens, 0x7ff << 52)
 
   place = tens + size - 1
-  prove compare(1, 309, 1 << 53, 971) > 0
   move_tens(1, place, 1 << 53, 971, place - 309)
   compare_grows(1, pow10(place - 309), 309, 1 << 53, 1 << 53, 971)
   move_tens(1, place, 1 << 53, 971, size - 1)
-  compare_grows(pow10(size - 1), digits, tens, 1 << 53, 1 << 53, 971)
   rounds_to_infinity(digits, tens, 972)
 }
 
@@ -298,15 +220,9 @@ pub proof fn underflows(digits: Int, tens: Int, size: Int) {
   require size >= 0, digits < pow10(size), digits == 0 or tens + size - 1 < -324
   claim rounds_to(digits, tens, 0)
 
-  unfold rounds_to(digits, tens, 0)
-  prove units(0) + units(1) == 1
-  if digits == 0 {
-    unfold compare(0, tens, 1, -1075)
-  } else {
-    prove compare(1, -324, 1, -1075) < 0
+  if digits != 0 {
     move_tens(1, -324, 1, -1075, -324 - tens)
     pow10_grows(size, -324 - tens)
-    compare_grows(digits, pow10(-324 - tens), tens, 1, 1, -1075)
   }
 }
 
@@ -315,12 +231,8 @@ pub proof fn divides(digits: Int, places: Int, divisor: F64) {
   claim if division_is_correct() {
     is_quotient(F64(digits) / divisor, digits, places, divisor.bits() / (1 << 63))
   }
-
-  unfold division_is_correct()
 }
 
 pub proof fn rounds_within_range(digits: Int, tens: Int, bits: Int) {
   claim if rounds_to(digits, tens, bits) { 0 <= bits <= 0x7ff << 52 }
-
-  unfold rounds_to(digits, tens, bits)
 }

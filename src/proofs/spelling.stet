@@ -34,9 +34,6 @@ pub proof fn spells_the_shortest(digits: Int, tens: Int, bits: u64) {
 pub proof fn is_ascii(written: [u8], bits: u64) {
   require is_text_of(written, bits)
   claim every byte in written { byte < 128 }
-
-  unfold is_text_of(written, bits)
-  if 0 < bits % (1 << 63) < 0x7ff << 52 { grammar.has_no_other_bytes(written) }
 }
 
 // A double has only one text.
@@ -44,8 +41,6 @@ pub proof fn is_unique(one: [u8], other: [u8], bits: u64) {
   require is_text_of(one, bits), is_text_of(other, bits)
   claim one == other
 
-  unfold is_text_of(one, bits)
-  unfold is_text_of(other, bits)
   magnitude = bits % (1 << 63)
   if 0 < magnitude < 0x7ff << 52 {
     have_one_text(
@@ -64,15 +59,10 @@ proof fn have_one_text(digits: Int, tens: Int, other: Int, other_tens: Int, bits
   decreases max(digits, 0) + max(other, 0)
   claim text(digits, tens, sign) == text(other, other_tens, sign)
 
-  brevity.shortest_rounds(digits, tens, bits)
-  brevity.shortest_rounds(other, other_tens, bits)
   if digits % 10 == 0 {
-    unfold brevity.is_shortest(digits, tens, bits)
     ignores_a_zero(digits, tens, sign)
     have_one_text(digits / 10, tens + 1, other, other_tens, bits, sign)
   } else if other % 10 == 0 {
-    unfold brevity.is_shortest(other, other_tens, bits)
-    ignores_a_zero(other, other_tens, sign)
     have_one_text(digits, tens, other / 10, other_tens + 1, bits, sign)
   } else if tens <= other_tens {
     brevity.is_unique(digits, tens, other, other_tens, bits)
@@ -85,18 +75,13 @@ proof fn ignores_a_zero(digits: Int, tens: Int, sign: Int) {
   require digits > 0, digits % 10 == 0
   claim text(digits, tens, sign) == text(digits / 10, tens + 1, sign)
 
-  prove first_place(digits, tens) == first_place(digits / 10, tens + 1)
-
   plain_ignores_a_zero(digits, tens, sign)
-  plain_ignores_a_zero(digits, tens - first_place(digits, tens), sign)
 }
 
 proof fn plain_ignores_a_zero(digits: Int, tens: Int, sign: Int) {
   require digits > 0, digits % 10 == 0
   claim plain(digits, tens, sign) == plain(digits / 10, tens + 1, sign)
 
-  prove first_place(digits, tens) == first_place(digits / 10, tens + 1),
-    zeros(digits) == zeros(digits / 10) + 1
   prove every at in 0..plain(digits, tens, sign).size {
     plain_byte(digits, tens, sign, at) == plain_byte(digits / 10, tens + 1, sign, at)
   } by {
@@ -120,7 +105,6 @@ proof fn reads_back(digits: Int, tens: Int, sign: Int) {
   } else {
     front = plain(digits, tens - place, sign)
     suffix_is_right(place)
-    prove spelled[..front.size] == front, spelled[front.size..] == suffix(place)
     plain_reads_back(spelled, digits, tens - place, sign)
     suffix_reads_back(spelled, front.size, place)
   }
@@ -138,18 +122,11 @@ pub spec fn is_suffix(ending: [u8], place: Int) -> Bool {
 pub proof fn suffix_is_right(place: Int) {
   require -324 <= place <= 308
   claim is_suffix(suffix(place), place)
-
-  prove every each in -324..309 { is_suffix(suffix(each), each) }
 }
 
 proof fn suffix_reads_back(spelled: [u8], start: Int, place: Int) {
   require 0 <= start <= spelled.size, is_suffix(spelled[start..], place)
   claim grammar.exponent_fault(spelled, start) is none, grammar.exponent_at(spelled, start) == place
-
-  first = start + if place < 0 { 2 } else { 1 }
-  prove every at in first..spelled.size { grammar.is_digit(spelled[start..][at - start]) }
-  prove grammar.is_digit(spelled[first])
-  grammar.skips_digits(spelled, first, spelled.size)
 }
 
 proof fn plain_reads_back(spelled: [u8], digits: Int, tens: Int, sign: Int) {
@@ -164,17 +141,8 @@ proof fn plain_reads_back(spelled: [u8], digits: Int, tens: Int, sign: Int) {
   claim count >= 0, grammar.digits(spelled) * pow10(count) == digits
 
   middle = point(first_place(digits, tens), sign)
-  last = min(tens + zeros(digits), 0)
-  prove end == plain_size(middle, last)
-  prove every at in 0..end { spelled[at] == plain_byte(digits, tens, sign, at) }
-  prove spelled[0] == plain_byte(digits, tens, sign, 0),
-    spelled[sign] == plain_byte(digits, tens, sign, sign)
-  prove grammar.sign(spelled) == sign
-  prove grammar.has_form(spelled, middle, end)
   grammar.reads_form(spelled, middle, end)
-  prove count == last - tens
   spells_a_prefix(spelled, digits, tens, sign, end)
-  prove grammar.digits(spelled) == dropped(digits, count)
   drops_zeros(digits, count)
   drops_all(digits, middle - sign - 1 - tens)
 }
@@ -193,17 +161,10 @@ proof fn spells_a_prefix(spelled: [u8], digits: Int, tens: Int, sign: Int, end: 
 
   claim number_in(spelled[..end]) == dropped(digits, place_at(end - 1, middle) - tens)
 
-  if end > 0 {
-    prove spelled[end - 1] == plain_byte(digits, tens, sign, end - 1)
-    grammar.one_more_byte(spelled, end - 1)
-  }
-
   if end == sign {
     drops_all(digits, middle - sign - tens)
   } else {
     spells_a_prefix(spelled, digits, tens, sign, end - 1)
-    index = place_at(end - 1, middle) - tens
-    prove dropped(digits, index + 1) == dropped(digits, index) / 10
   }
 }
 
@@ -224,9 +185,6 @@ pub proof fn drops_all(n: Int, count: Int) {
   if count > 0 {
     drops_last_first(n, count)
     drops_all(n / 10, count - 1)
-    if n < 10 {
-      prove every k in 0..count { dropped(0, k) == 0 }
-    }
   }
 }
 
@@ -235,11 +193,7 @@ proof fn drops_zeros(n: Int, count: Int) {
   decreases count
   claim dropped(n, count) * pow10(count) == n, count < zeros(n) or dropped(n, count) % 10 != 0
 
-  if count > 0 {
-    drops_last_first(n, count)
-    drops_zeros(n / 10, count - 1)
-    prove pow10(count) == 10 * pow10(count - 1)
-  }
+  if count > 0 { drops_zeros(n / 10, count - 1) }
 }
 
 // The zeros end at the first digit that isn't one.
@@ -249,12 +203,7 @@ pub proof fn counts_zeros(n: Int, count: Int) {
   claim zeros(n) == count
 
   if count > 0 {
-    prove digit(n, 0) == 0
-    drops_last_first(n, count)
-    prove every k in 0..count - 1 { digit(n / 10, k) == 0 } by {
-      drops_last_first(n, k + 1)
-      prove digit(n, k + 1) == 0
-    }
+    prove every k in 0..count - 1 { digit(n / 10, k) == 0 } by { drops_last_first(n, k + 1) }
 
     counts_zeros(n / 10, count - 1)
   }
