@@ -82,3 +82,8 @@ test "a buffer of any size gets the whole text and nothing else, or is left alon
     }
   }
 }
+
+test "each failure's message has its number" {
+  expect "{BufferTooSmall { needed: 19 }}" == "the number needs a buffer of 19 bytes"
+  expect "{NotANumber { offset: 3 }}" == "not a number, at byte 3"
+}
