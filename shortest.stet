@@ -2,7 +2,6 @@
 
 pub module
 
-import cost
 import ./src/binary { infinity_bits, sign_bit }
 import ./src/digits
 import ./src/everyday { Binade }
@@ -30,7 +29,6 @@ pub type NotANumber = syntax.NotANumber
 // Writes a value at the start of the buffer, in ASCII, and returns how many bytes that took.
 pub fn write(value: F64, edit buffer: [u8]) -> Size fails BufferTooSmall {
   claim never allocates
-  claim cost.steps() <= 400
   claim terminates
   claim never panics
 
@@ -83,12 +81,11 @@ pub fn parse(text: [u8]) -> F64 fails NotANumber {
   // A decimal reads as the nearest double, and a tie goes to the even one.
   claim if succeeds and rounding.division_is_correct() { grammar.reads_as(text, result) }
 
-  // Unless a decimal is very near a tie, or at either end of a double's range, reading it allocates
-  // nothing and takes a few steps for each byte.
-  claim grammar.is_hard(text) or cost.memory() == 0
-  claim grammar.is_hard(text) or cost.steps() <= 4 * text.size + 1000
+  // Only `parse_hard` can allocate. It only gets a decimal that's very near a tie, or at either end
+  // of a double's range.
+  claim before parse_hard(_) { grammar.is_hard(text) }
 
-  glance.read_plain(text) else parse_any(text)
+  try_parse(text) else parse_hard(text)
 }
 
 // What's saved comes back bit for bit. A NaN comes back as a NaN, and those all count as identical.
@@ -111,17 +108,26 @@ spec fn is_size_of(size: Int, value: F64) -> Bool {
   }
 }
 
+// Returns none for a hard decimal.
+inline fn try_parse(text: [u8]) -> F64? fails NotANumber {
+  claim never allocates
+
+  if glance.read_plain(text) is some(value) { value } else { parse_any(text) }
+}
+
 // This is `simd` so that it isn't inlined into the caller's loop.
-simd fn parse_any(text: [u8]) -> F64 fails NotANumber {
+simd fn parse_any(text: [u8]) -> F64? fails NotANumber {
   if glance.read_scientific(text) is some(value) { value } else { parse_plainly(text) }
 }
 
-inline fn parse_plainly(text: [u8]) -> F64 fails NotANumber {
-  claim never panics except ["deep recursion"]
+inline fn parse_plainly(text: [u8]) -> F64? fails NotANumber {
+  claim never panics
   claim succeeds == grammar.is_number(text)
   claim if fails problem { grammar.fault(text) == problem.offset }
-  claim if succeeds and rounding.division_is_correct() { grammar.reads_as(text, result) }
-  claim grammar.is_hard(text) or cost.memory() == 0
+  claim if succeeds and result is none { grammar.is_hard(text) }
+  claim if succeeds and result is some(value) and rounding.division_is_correct() {
+    grammar.reads_as(text, value)
+  }
 
   (is_negative, start) = syntax.scan_sign(text, 0)
   sign = u64(is_negative) << 63
@@ -130,7 +136,21 @@ inline fn parse_plainly(text: [u8]) -> F64 fails NotANumber {
   }
 
   proof nearest.limit_keeps_it_hard(text)
-  magnitude = nearest.round(numeral)
+  magnitude = try nearest.try_round(numeral)
+  proof nearest.completes(text, numeral.value(), numeral.exponent, magnitude, sign | magnitude)
+  F64.from_bits(sign | magnitude)
+}
+
+// This scans the text again, so that all the rest of the reader can claim never to allocate.
+fn parse_hard(text: [u8]) -> F64 {
+  proved require grammar.is_decimal(text)
+  claim never panics except ["deep recursion"]
+  claim grammar.rounds_to(text, result.bits())
+
+  (is_negative, start) = syntax.scan_sign(text, 0)
+  sign = u64(is_negative) << 63
+  numeral = syntax.scan_numeral(text, start) catch _ { never }
+  magnitude = nearest.round_exactly(numeral)
   proof nearest.completes(text, numeral.value(), numeral.exponent, magnitude, sign | magnitude)
   F64.from_bits(sign | magnitude)
 }

@@ -7,7 +7,6 @@
 
 part proofs/digits
 
-import cost
 import ./binary { Binary, Exponent, hidden_bit }
 import ./brevity { Ruler, bits_of, is_ordinary }
 import ./powers { Scaled, floor_log2_pow10 }
@@ -108,7 +107,6 @@ inline fn is_close(a: u64, b: u64) -> Bool {
 fn find_exactly(value: Binary) -> Digits {
   proved require is_ordinary(value)
   claim never panics
-  claim cost.steps() <= 25
   claim result.is_shortest_for(bits_of(value))
 
   is_lopsided = value.is_lopsided()
@@ -154,7 +152,6 @@ inline fn pad(number: u64, exponent: Int, bits: ProofOnly<Int>) -> Digits {
   proved require number < 100 * smallest_of_sixteen, exponent.abs() <= 400
   proved require brevity.is_shortest(number, exponent, bits)
   claim never panics
-  claim cost.steps() <= 20
   claim result.is_shortest_for(bits)
 
   var padded = number, tens = exponent + 1

@@ -8,7 +8,7 @@ import ./syntax
 fn plain_bits(text: [u8]) -> u64? {
   (is_negative, start) = syntax.scan_sign(text, 0)
   numeral = syntax.scan_numeral(text, start) catch _ { return none }
-  (u64(is_negative) << 63) | nearest.round(numeral)
+  (u64(is_negative) << 63) | (nearest.try_round(numeral) else nearest.round_exactly(numeral))
 }
 
 // Returns whether there was an answer to check.

@@ -6,7 +6,6 @@
 part proofs/allocation, proofs/nearest
 
 import big { Nat }
-import cost
 import ./binary { fraction_bits, infinity_bits, max_exponent, min_exponent }
 import ./grammar { are_digits, number_in }
 import ./powers { Power, floor_log2_pow10 }
@@ -27,11 +26,11 @@ const word_digits = 19
 // The powers of ten that a double holds exactly.
 const exact_powers: List<F64> = List.filled_by(23, n => F64(5.pow(n)) * F64(1 << n))
 
-// Returns the double's bits.
-pub inline fn round(numeral: Numeral) -> u64 {
+// Returns the double's bits, or none for a hard number, which needs `round_exactly`.
+pub inline fn try_round(numeral: Numeral) -> u64? {
   proved require numeral.is_valid()
-  claim if rounding.division_is_correct() { rounds_to(numeral.value(), numeral.exponent, result) }
-  claim is_hard(numeral.value(), numeral.exponent) or cost.memory() == 0
+  claim if rounding.division_is_correct() { is_answer(numeral, result) }
+  claim result is not none or is_hard(numeral.value(), numeral.exponent)
 
   if numeral.size() > word_digits { return round_long(numeral) }
   proof fits_in_a_word(numeral, 0)
@@ -46,22 +45,20 @@ pub inline fn round(numeral: Numeral) -> u64 {
 }
 
 // Rounds a number whose digits fit in a word.
-inline fn round_word(numeral: Numeral) -> u64 {
+inline fn round_word(numeral: Numeral) -> u64? {
   proved require numeral.is_valid(),
     numeral.low_bits == numeral.value(),
     numeral.value() < pow10(word_digits)
-  claim rounds_to(numeral.value(), numeral.exponent, result)
-  claim is_hard(numeral.value(), numeral.exponent) or cost.memory() == 0
+  claim is_answer(numeral, result)
 
-  if estimate(numeral.low_bits, numeral.exponent) is some(bits) { return bits }
-  proof word_is_hard(numeral.value(), numeral.exponent)
-  round_exactly(numeral)
+  bits = estimate(numeral.low_bits, numeral.exponent)
+  proof if bits is none { word_is_hard(numeral.value(), numeral.exponent) }
+  bits
 }
 
-fn round_long(numeral: Numeral) -> u64 {
+fn round_long(numeral: Numeral) -> u64? {
   proved require numeral.is_valid()
-  claim rounds_to(numeral.value(), numeral.exponent, result)
-  claim is_hard(numeral.value(), numeral.exponent) or cost.memory() == 0
+  claim is_answer(numeral, result)
 
   first = numeral.leading_zeros()
   dropped = numeral.size() - first - word_digits
@@ -100,7 +97,7 @@ fn round_long(numeral: Numeral) -> u64 {
     estimate(leading, tens),
     estimate(leading + 1, tens),
   )
-  round_exactly(numeral)
+  none
 }
 
 // Returns the bits of the double nearest to digits * 10^tens, or none if it can't be sure of them.
@@ -143,7 +140,8 @@ pub inline fn estimate(digits: u64, tens: Int) -> u64? {
   binary.pack(significand, exponent)
 }
 
-fn round_exactly(numeral: Numeral) -> u64 {
+// This is the only part of the reader that allocates.
+pub fn round_exactly(numeral: Numeral) -> u64 {
   proved require numeral.is_valid()
   claim rounds_to(numeral.value(), numeral.exponent, result)
 

@@ -2,6 +2,8 @@ import random
 import ../tests/exact { fraction, nat }
 import ../tests/model
 
+fn round(numeral: Numeral) -> u64 { try_round(numeral) else round_exactly(numeral) }
+
 // The reader seldom needs big numbers, so its own tests give them few ordinary values.
 test "the estimate and the big numbers each round correctly, at every power" {
   set_time_limit(120s)

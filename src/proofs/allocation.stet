@@ -2,6 +2,15 @@
 
 part of nearest
 
+pub spec fn is_answer(numeral: Numeral, answer: u64?) -> Bool {
+  digits = numeral.value()
+  if answer is some(bits) {
+    rounds_to(digits, numeral.exponent, bits)
+  } else {
+    is_hard(digits, numeral.exponent)
+  }
+}
+
 pub spec fn is_estimate(digits: Int, tens: Int, answer: u64?) -> Bool {
   if answer is some(bits) { rounds_to(digits, tens, bits) } else { is_doubtful(digits, tens) }
 }
