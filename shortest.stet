@@ -94,8 +94,6 @@ pub proof fn reads_back(value: F64, text: [u8]) {
   claim parse(text) succeeds
   claim if rounding.division_is_correct() { identical(parse(text), value) }
 
-  unfold is_text_of(text, value.bits())
-  prove grammar.is_number(text)
   if value.is_finite() and parse(text) returns read and rounding.division_is_correct() {
     grammar.has_one_reading(text, read.bits(), value.bits())
   }

@@ -83,7 +83,7 @@ inline fn estimate(value: Binary) -> Digits? {
   tenths = fraction.mul_high(10) + (past_tenth >> 63)
   proof {
     prove value.significand << shift == value.significand * pow2(shift) by { cases shift }
-    prove reach == power.value() * pow2(shift) / (1 << 69) by { cases shift }
+    prove reach == power.value() * pow2(shift) / (1 << 69)
     prove whole * (1 << 64) + fraction == sixteenths.value() / (1 << 68)
     estimate_is_near(value, power.value() * pow2(shift), whole * (1 << 64) + fraction)
     margin_is_enough(brevity.ruler(value, exponent - 1), whole, fraction, reach, tenths)

@@ -224,13 +224,11 @@ pub proof fn limit_keeps_it_hard(text: [u8]) {
   claim if is_hard(digits, limited) { is_hard(digits, grammar.tens(text)) }
 
   tens = grammar.tens(text)
-  unfold is_hard(digits, limited)
   if digits > 0 and tens > limited {
     rounding.overflows(digits, tens, 1)
   } else if tens < limited {
     grammar.number_is_bounded(text[..end])
     rounding.underflows(digits, tens, end)
-    unfold rounds_to(digits, tens, 0)
     rounding.compare_grows(digits, digits, tens, 4, 1, -1075)
     rounding.compare_doubled(digits, tens, 2, -1074)
   }

@@ -284,7 +284,6 @@ proof fn quarters_decide(r: Ruler, lower_end: Int, middle: Int, upper_end: Int) 
   if not r.holds(ten_below) and not r.holds(ten_below + 10) {
     holds_by_quarters(r, lower_end, middle, upper_end, below)
     compares_exactly(middle, exact, r.step, 2 * below)
-    compares_exactly(middle, exact, r.step, 2 * below + 1)
     compares_exactly(middle, exact, r.step, 2 * below + 2)
   }
 

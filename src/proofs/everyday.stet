@@ -55,7 +55,6 @@ proof fn product_decides(
   value = binary.Binary { significand, exponent: twos_of(binade) }
   r = Ruler { value, tens: scale.exponent - 1, step: 1 << 64, gap: 10 * scale.width }
   rounding.keeps_order(1 << 52, significand, scale.width)
-  prove pow2(65) == 1 << 65
   ends_are_not_whole(significand, scale.width, whole, 65)
   ends_are_not_whole(significand - 1, scale.width, whole, 65)
 
@@ -67,7 +66,6 @@ proof fn product_decides(
   // A power of two is a whole number here, so its shorter reach downward doesn't matter.
   prove significand != 1 << 52 or fraction == 0
   if has_last {
-    prove fraction + tilted_twentieth < 1 << 64
     tilt_breaks_ties(fraction / 2048, tenths)
 
     // The nearest tenth is in the interval, and the whole numbers on either side of it aren't.

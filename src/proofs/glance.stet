@@ -170,7 +170,6 @@ proof fn ten_bits_are_enough(
   full = entry.value() * lifted
   nearest.lifts_to_the_top(digits, zeros)
   nearest.product_is_near(digits, power, zeros, full)
-  rounding.keeps_order(1 << 63, entry.high, lifted)
   low = product * (1 << 128)
   high = (product + 2) * (1 << 128)
   prove low <= full, full + (1 << 64) <= high, product >= 1 << 62

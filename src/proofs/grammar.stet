@@ -111,8 +111,6 @@ pub proof fn has_no_other_bytes(text: [u8]) {
   claim every at in 0..text.size {
     is_digit(text[at]) or text[at] is '+' | '-' | '.' | 'e' | 'E'
   }
-
-  if point(text) < digits_end(text) { skips_only_digits(text, point(text) + 1) }
 }
 
 pub proof fn has_one_reading(text: [u8], one: u64, other: u64) {

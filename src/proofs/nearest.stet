@@ -178,7 +178,6 @@ proof fn first_bit_is_near(digits: Int, tens: Int, top_bits: Int, bottom_bits: I
   high = top_bits - bottom_bits + 1
   quotient_of_powers(top_bits, bottom_bits - 1)
   rounding.keeps_order(top, pow2(top_bits), pow2(-high))
-  rounding.keeps_order(pow2(bottom_bits - 1), bottom, pow2(high))
 }
 
 proof fn quotient_of_powers(a: Int, b: Int) {
@@ -212,7 +211,6 @@ proof fn rounds_by_remainder(digits: Int, tens: Int, exponent: Int, quotient: In
 
   significand = quotient + Int(goes_up)
   rounding.keeps_order(1 << 53, quotient, divisor)
-  rounding.compare_doubled(digits, tens, 1 << 52, exponent)
   halves_as_fraction(digits, tens, 2 * significand - 1, exponent)
   halves_as_fraction(digits, tens, 2 * significand + 1, exponent)
   rounding.rounds_to_packed(digits, tens, significand, exponent)
@@ -246,7 +244,6 @@ proof fn decisive_digits_are_enough(all: [u8], kept: [u8], place: Int, bits: Int
   } else {
     grammar.size_of_number(all[..size], 0)
     prove number_in(kept) == leading * 10 + 1
-    rounding.rounds_within_range(number_in(kept), tens - 1, bits)
     prove pow10(1) == 10
     same_side_of_tie(leading, tens, 1, 1, bits)
     same_side_of_tie(leading, tens, number_in(all[size..]), all.size - size, bits)

@@ -167,8 +167,6 @@ pub proof fn rounds_with_zeros(digits: Int, tens: Int, bits: Int, zeros: Int) {
 pub proof fn rounds_between(low: Int, digits: Int, high: Int, tens: Int, bits: Int) {
   require low <= digits <= high, rounds_to(low, tens, bits), rounds_to(high, tens, bits)
   claim rounds_to(digits, tens, bits)
-
-  unfold rounds_to(low, tens, bits)
 }
 
 // A decimal rounds to a significand that's within half a step, if the exponent is the decimal's
@@ -231,8 +229,4 @@ pub proof fn divides(digits: Int, places: Int, divisor: F64) {
   claim if division_is_correct() {
     is_quotient(F64(digits) / divisor, digits, places, divisor.bits() / (1 << 63))
   }
-}
-
-pub proof fn rounds_within_range(digits: Int, tens: Int, bits: Int) {
-  claim if rounds_to(digits, tens, bits) { 0 <= bits <= 0x7ff << 52 }
 }

@@ -12,7 +12,6 @@ pub proof fn spells_the_shortest(digits: Int, tens: Int, bits: u64) {
 
   claim is_text_of(spelled, bits)
 
-  unfold is_text_of(spelled, bits)
   reads_back(digits, tens, bits / (1 << 63))
   brevity.stays_shortest(
     grammar.digits(spelled),
