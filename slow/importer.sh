@@ -14,14 +14,41 @@ cat >src/main.stet <<'END'
 import kites/shortest
 
 fn reload(value: F64) -> F64 {
+  claim terminates
   claim succeeds
+  claim if succeeds and shortest.division_is_correct() { identical(result, value) }
 
   text = shortest.to_text(value)
   proof shortest.reads_back(value, text)
   shortest.parse(text)
 }
 
-fn main() { Console.print(shortest.to_text(reload(1.3))) }
+fn reload_from_buffer(value: F64) -> F64 {
+  claim terminates
+  claim never panics except ["deep recursion"]
+  claim succeeds
+  claim if succeeds and shortest.division_is_correct() { identical(result, value) }
+
+  var buffer = [u8(0); shortest.max_size]
+  size = shortest.write(value, edit buffer)
+  proof shortest.reads_back(value, buffer[..size])
+  shortest.parse(buffer[..size])
+}
+
+fn save(value: F64, edit page: [u8]) -> Size {
+  claim never allocates
+  claim never panics
+  claim if page.size >= 24 { succeeds }
+  claim if succeeds { page[result..] == (old page)[result..] } else { page == old page }
+
+  shortest.write(value, edit page)
+}
+
+fn main() {
+  var page = [u8(0); 24]
+  size = save(reload(reload_from_buffer(1.3)), edit page)
+  Console.print(page[..size].utf8_lossy())
+}
 END
 
 stet prove --thorough
