@@ -79,7 +79,7 @@ pub fn parse(text: [u8]) -> F64 fails NotANumber {
   claim if fails problem { grammar.fault(text) == problem.offset }
 
   // A decimal reads as the nearest double, and a tie goes to the even one.
-  claim if succeeds and rounding.division_is_correct() { grammar.reads_as(text, result) }
+  claim if succeeds and division_is_correct() { grammar.reads_as(text, result) }
 
   // Only `parse_hard` can allocate. It only gets a decimal that's very near a tie, or at either end
   // of a double's range.
@@ -90,14 +90,18 @@ pub fn parse(text: [u8]) -> F64 fails NotANumber {
 
 // What's saved comes back bit for bit. A NaN comes back as a NaN, and those all count as identical.
 pub proof fn reads_back(value: F64, text: [u8]) {
-  require is_text_of(text, value.bits())
+  require is_text_of(text, value.bits()), text.size <= Size.max_items()
   claim parse(text) succeeds
-  claim if rounding.division_is_correct() { identical(parse(text), value) }
+  claim if division_is_correct() { identical(parse(text), value) }
 
-  if value.is_finite() and parse(text) returns read and rounding.division_is_correct() {
+  if value.is_finite() and parse(text) returns read and division_is_correct() {
     grammar.has_one_reading(text, read.bits(), value.bits())
   }
 }
+
+// Whether floats are divided as IEEE 754 says. Stet promises that, but its prover doesn't know it.
+// So a claim of yours about the value that `parse` returns needs this as a condition too.
+pub spec fn division_is_correct() -> Bool { rounding.division_is_correct() }
 
 // A value has only one text, and it has this size.
 spec fn is_size_of(size: Int, value: F64) -> Bool {
@@ -123,7 +127,7 @@ inline fn parse_plainly(text: [u8]) -> F64? fails NotANumber {
   claim succeeds == grammar.is_number(text)
   claim if fails problem { grammar.fault(text) == problem.offset }
   claim if succeeds and result is none { grammar.is_hard(text) }
-  claim if succeeds and result is some(value) and rounding.division_is_correct() {
+  claim if succeeds and result is some(value) and division_is_correct() {
     grammar.reads_as(text, value)
   }
 

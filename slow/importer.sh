@@ -51,4 +51,4 @@ fn main() {
 }
 END
 
-stet prove --thorough
+stet prove --thorough --fresh

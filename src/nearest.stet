@@ -37,7 +37,7 @@ pub inline fn try_round(numeral: Numeral) -> u64? {
 
   // If the digits and the power of ten are both doubles, one division rounds correctly.
   if numeral.low_bits <= 1 << 53 and 0 <= -numeral.exponent < exact_powers.size {
-    proof rounding.divides(numeral.low_bits, -numeral.exponent, exact_powers[-numeral.exponent])
+    proof one_division_is_enough(numeral.low_bits, -numeral.exponent)
     return (F64(Int(numeral.low_bits)) / exact_powers[-numeral.exponent]).bits()
   }
 

@@ -177,5 +177,18 @@ proof fn ten_bits_are_enough(
   rounding.compare_grows(digits, digits, power, high, full + (1 << 64), twos - 128)
   nearest.has_hidden_bit(digits, power, low, twos, exponent)
   prove pow2(137) == 1 << 137, pow2(138) == 1 << 138
+  is_between_ties(product, rounded, pow2(exponent - 1 - (twos - 128)))
   nearest.rounds_from_bounds(digits, power, low, high, twos - 128, rounded / 1024, exponent)
+}
+
+// This is a lemma of its own to keep the search short, since an importer has no saved proofs.
+proof fn is_between_ties(product: u64, rounded: u64, half: Int) {
+  require half == if product >= 1 << 63 { 1 << 138 } else { 1 << 137 }
+  require rounded == (if product >= 1 << 63 { product / 2 } else { product }) + 513,
+    rounded % 1024 >= 2
+
+  claim (2 * (rounded / 1024) - 1) * half < product * (1 << 128)
+  claim (product + 2) * (1 << 128) <= (2 * (rounded / 1024) + 1) * half
+
+  cases product >= 1 << 63
 }

@@ -47,6 +47,19 @@ pub proof fn has_hidden_bit(digits: Int, tens: Int, product: Int, twos: Int, exp
   rounding.move_twos(digits, tens, 1 << 53, exponent - 1, shift)
 }
 
+proof fn one_division_is_enough(digits: Int, places: Int) {
+  require 0 <= digits <= 1 << 53, 0 <= places < exact_powers.size
+  claim if rounding.division_is_correct() {
+    rounds_to(digits, -places, (F64(digits) / exact_powers[places]).bits())
+  }
+
+  prove every n in 0..exact_powers.size {
+    rounding.is_power_of_ten(exact_powers[n], n) and exact_powers[n].bits() < 1 << 63
+  }
+
+  rounding.divides(digits, places, exact_powers[places])
+}
+
 // If a number is from `low` up to `high`, in units of 2^twos, and no tie is, then it's decided.
 pub proof fn rounds_from_bounds(
   digits: Int,
