@@ -81,8 +81,8 @@ pub fn parse(text: [u8]) -> F64 fails NotANumber {
   // A decimal reads as the nearest double, and a tie goes to the even one.
   claim if succeeds and division_is_correct() { grammar.reads_as(text, result) }
 
-  // Only `parse_hard` can allocate. It only gets a decimal that's very near a tie, or at either end
-  // of a double's range.
+  // `parse_hard`, which allocates, only gets a decimal that's very near a tie, or at either end of
+  // a double's range.
   claim before parse_hard(_) { grammar.is_hard(text) }
 
   try_parse(text) else parse_hard(text)

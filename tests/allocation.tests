@@ -1,0 +1,33 @@
+// The claims cover `parse`'s first attempt, and say when it makes the second. These tests cover the
+// whole call.
+
+import random
+import shortest { parse, to_text }
+import sim
+import ../bench/samples { Kind }
+
+fn bytes_to_read(text: [u8]) -> Int {
+  sim.bytes_allocated(() => {
+    _ = parse(text) catch _ {}
+  })
+}
+
+test "reading each kind of printed value allocates nothing" {
+  var rng = random.new(4)
+  for kind in Kind.all {
+    for _ in 0..20 {
+      text = to_text(samples.draw(kind, edit rng))
+      expect (text, bytes_to_read(text)) == (text, 0)
+    }
+  }
+}
+
+test "nor does reading an unusual form, or refusing a text" {
+  for text in ["+1.3", "6.02E+23", "0e999", "1e-323", "-Infinity", "nan", "", "1.3m"] {
+    expect (text, bytes_to_read(text)) == (text, 0)
+  }
+
+  expect bytes_to_read("0.{"3".repeat(1000)}") == 0
+}
+
+test "the big numbers that a tie needs are counted" { expect bytes_to_read("9007199254740993") > 0 }
