@@ -24,3 +24,9 @@ test "a line that isn't a measure is reported" {
   expect plan.decode("spine = 1.3\n\nspar = 1,1\n") fails BadLine { number: 3, .. }
   expect plan.decode("spine 1.3") fails BadLine { number: 1, .. }
 }
+
+test "a line with a second = is refused, and not read as some other number" {
+  for line in ["spar = 1=3", "spine = 1.3 spar = 1.1", "spine = 1.3  # was = 1.2"] {
+    expect plan.decode(line) fails BadLine { number: 1, .. }
+  }
+}
