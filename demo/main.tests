@@ -30,3 +30,31 @@ test "a line with a second = is refused, and not read as some other number" {
     expect plan.decode(line) fails BadLine { number: 1, .. }
   }
 }
+
+test "any plan loads as it was saved, apart from a NaN's bits" (kite: Plan) {
+  loaded = plan.decode(kite.encode().utf8_lossy()).measures
+  expect loaded.size == kite.measures.size
+  for i, saved in kite.measures {
+    expect loaded[i].name == saved.name
+    if saved.value.is_nan() {
+      expect loaded[i].value.is_nan()
+    } else {
+      expect loaded[i].value.bits() == saved.value.bits()
+    }
+  }
+}
+
+test "with any stray character in it, a value is read whole or refused" {
+  for at in 0..=4 {
+    for byte in u8(0)..128 {
+      if byte == '\n' { continue }
+      written = "{"1.25"[..at]}{Char(byte)}{"1.25"[at..]}"
+      line = "spar = {written}"
+      if written.trim().to_float() is some(value) {
+        expect bits_of(plan.decode(line)) == [("spar", value.bits())]
+      } else {
+        expect plan.decode(line) fails BadLine { number: 1, .. }
+      }
+    }
+  }
+}

@@ -2,7 +2,14 @@
 
 import shortest
 
-pub data Measure { name: Text, value: F64 }
+// A name holds nothing that the file uses as a separator, or that loading drops.
+pub type Name = Text where is_name(it)
+
+fn is_name(text: Str) -> Bool {
+  not text.has('=') and not text.has('\n') and text == text.trim() and not text.starts_with("\u{feff}")
+}
+
+pub data Measure { name: Name, value: F64 }
 pub data Plan { measures: List<Measure> }
 pub data BadLine { number: Int, reason: Text }
 
