@@ -12,3 +12,6 @@
 5. Printing allocates nothing, and never gives me part of a number when my buffer is too small.
 6. No value, buffer or text makes the package crash or hang.
 7. A few million values print in seconds at most.
+
+## Other rules
+- In a demo plan, a name ends at its line's first `=`, and all the rest of the line has to be the number. A name can't start with a byte order mark, though the file can.

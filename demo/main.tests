@@ -23,6 +23,7 @@ test "a saved plan shows what was typed" {
 test "a line that isn't a measure is reported" {
   expect plan.decode("spine = 1.3\n\nspar = 1,1\n") fails BadLine { number: 3, .. }
   expect plan.decode("spine 1.3") fails BadLine { number: 1, .. }
+  expect plan.decode("\u{feff}spine = 1.3\n\u{feff}spar = 1.1") fails BadLine { number: 2, .. }
 }
 
 test "a line with a second = is refused, and not read as some other number" {

@@ -6,7 +6,10 @@ import shortest
 pub type Name = Text where is_name(it)
 
 fn is_name(text: Str) -> Bool {
-  not text.has('=') and not text.has('\n') and text == text.trim() and not text.starts_with("\u{feff}")
+  not text.has('=')
+    and not text.has('\n')
+    and text == text.trim()
+    and not text.starts_with("\u{feff}")
 }
 
 pub data Measure { name: Name, value: F64 }
@@ -34,13 +37,14 @@ pub fn decode(file: Str) -> Plan fails BadLine {
   for index, line in file.lines() {
     if line.is_blank() { continue }
     number = index + 1
-    (name, rest) = line.cut_last('=')
+    (label, rest) = line.cut('=')
     written = (rest else fail BadLine { number, reason: "there's no =" }).trim()
     value = shortest.parse(written) catch _ {
       fail BadLine { number, reason: "{written} isn't a number" }
     }
 
-    measures.push(Measure { name: name.trim(), value })
+    name = Name.of(label.trim()) else fail BadLine { number, reason: "the name isn't valid" }
+    measures.push(Measure { name, value })
   }
 
   Plan { measures }
