@@ -3,6 +3,8 @@
 ## Open questions
 - SPEC.md doesn't say which decimal to take when two of the shortest are equally close. The one with the even last digit is taken, so 1125899906842624.25 prints as 1125899906842624.2.
 - SPEC.md doesn't say what the reader does with a number that's outside a double's range. It's rounded as IEEE 754 says, so 1e999 reads as infinity and 1e-999 as zero. Should these be refused instead?
+- The reader's one floating-point division keeps rules 1 and 3 from being proved outright. Should it use integers alone? In a first, untuned try, reloading a library of plans took 21 ns a value in place of 14.
+- The demo's `save` replaces its three files, even if they've been edited since. Should it refuse?
 
 ## Rules that must always hold
 1. Every finite number that I save comes back bit for bit, including negative zero, the tiniest values and the powers of two.

@@ -23,7 +23,8 @@ BufferTooSmall is Shown {
   fn text(self) -> Text { "the number needs a buffer of {@needed} bytes" }
 }
 
-// The text stops being a number at `offset`, which is its size if it ends too soon.
+// The text stops being a decimal at `offset`, which is its size if it ends too soon. So a wrong
+// word, such as "infinit" or "nan1", is refused at its first letter.
 pub type NotANumber = syntax.NotANumber
 
 // Writes a value at the start of the buffer, in ASCII, and returns how many bytes that took.

@@ -2,7 +2,7 @@
 
 import ./grammar { after_digits, are_digits, number_in }
 
-// The text stops being a number at this offset, which is its size if it ends too soon.
+// The text stops being a decimal at this offset, which is its size if it ends too soon.
 pub data NotANumber { offset: Size }
 
 NotANumber is Shown {
