@@ -189,6 +189,4 @@ proof fn is_between_ties(product: u64, rounded: u64, half: Int) {
 
   claim (2 * (rounded / 1024) - 1) * half < product * (1 << 128)
   claim (product + 2) * (1 << 128) <= (2 * (rounded / 1024) + 1) * half
-
-  cases product >= 1 << 63
 }

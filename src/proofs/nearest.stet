@@ -53,10 +53,6 @@ proof fn one_division_is_enough(digits: Int, places: Int) {
     rounds_to(digits, -places, (F64(digits) / exact_powers[places]).bits())
   }
 
-  prove every n in 0..exact_powers.size {
-    rounding.is_power_of_ten(exact_powers[n], n) and exact_powers[n].bits() < 1 << 63
-  }
-
   rounding.divides(digits, places, exact_powers[places])
 }
 
@@ -183,7 +179,6 @@ proof fn first_bit_is_near(digits: Int, tens: Int, top_bits: Int, bottom_bits: I
   claim compare(digits, tens, 1, top_bits - bottom_bits - 1) >= 0
   claim compare(digits, tens, 1, top_bits - bottom_bits + 1) < 0
 
-  rounding.keeps_order(1, digits, pow10(tens))
   same_powers(top_bits - 1)
   same_powers(bottom_bits)
   same_powers(bottom_bits - 1)
