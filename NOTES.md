@@ -1,19 +1,22 @@
 # Notes
 
 ## Open questions
-- SPEC.md doesn't say which decimal to take when two of the shortest are equally close. The one with the even last digit is taken, so 1125899906842624.25 prints as 1125899906842624.2.
-- SPEC.md doesn't say what the reader does with a number that's outside a double's range. It's rounded as IEEE 754 says, so 1e999 reads as infinity and 1e-999 as zero. Should these be refused instead?
-- The reader's one floating-point division keeps rules 1 and 3 from being proved outright. Should it use integers alone? In a first, untuned try, reloading a library of plans took 21 ns a value in place of 14.
-- The demo's `save` replaces its three files, even if they've been edited since. Should it refuse?
+None.
 
 ## Rules that must always hold
 1. Every finite number that I save comes back bit for bit, including negative zero, the tiniest values and the powers of two.
-2. A number is printed with the fewest digits that can do that, and of those the closest, so the 1.3 that I typed stays 1.3.
-3. Any decimal that I type, however long, reads as the nearest double, and a tie goes to the even one.
-4. Text that isn't a number is refused, and never read as some other number.
-5. Printing allocates nothing, and never gives me part of a number when my buffer is too small.
+2. Unless I ask for set places, a number is printed with the fewest digits that can do that, and of those the closest, so the 1.3 that I typed stays 1.3. Of two that are equally close, it's the one with the even last digit.
+3. Any decimal that I type, however long, reads as the nearest double, and a tie goes to the even one. With a shift, it's divided exactly first, and rounded only once. One that's then out of range reads as an infinity or a zero.
+4. Text that isn't a number is refused, and never read as some other number. A shift changes neither which texts are refused nor where.
+5. Printing into my buffer allocates nothing, and never gives me part of a number when the buffer is too small, with set places or without.
 6. No value, buffer or text makes the package crash or hang.
-7. A few million values print in seconds at most.
+7. A few million values print in seconds at most. So do everyday values with set places, and they read as quickly with a shift.
+8. A rounded number is never more than half of its last place from the measure, for nearest. For up or down it's less than one place away, and on the wrong side only by the forgiven noise. The measure is the decimal that the value is saved as, times ten to the power of the shift.
+9. If the places hold all of the measure's digits, reading the text with the same shift gives my finite value back bit for bit, in every direction. Only negative zero comes back as zero.
+10. Places outside 0 to 400, or a shift outside -30 to 30, are never clamped.
 
 ## Other rules
+- Nearest takes a half away from zero. Up never goes below the measure and down never above it, except that both give a number that's less than a millionth of the last place away.
+- A rounded text has exactly its places, at least one digit before the point, no spare zeros there, and no exponent. It has no minus sign if its digits are all zeros. Infinities and non-numbers print as they're saved.
+- The demo's `list FILE PLACES` shows each measure to the nearest and unshifted, with the points lined up. Bad PLACES gets the usage message and exit code 2.
 - In a demo plan, a name ends at its line's first `=`, and all the rest of the line has to be the number. A name can't start with a byte order mark, though the file can.
