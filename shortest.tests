@@ -87,3 +87,34 @@ test "each failure's message has its number" {
   expect "{BufferTooSmall { needed: 19 }}" == "the number needs a buffer of 19 bytes"
   expect "{NotANumber { offset: 3 }}" == "not a number, at byte 3"
 }
+
+// Values that are drawn from all the doubles are seldom powers of two or ties, so the next two
+// tests draw just those. Each run makes few calls, so that `write`'s tested claim is checked on
+// them all.
+fn check_reads_back(bits: u64) {
+  for signed in [bits, bits | sign_bit] {
+    expect parse(to_text(F64.from_bits(signed))).bits() == signed
+  }
+}
+
+type NormalField = u64 where 1 <= it <= 2046
+
+test "drawn powers of two read back" (field: NormalField) {
+  check_reads_back(field * binary.hidden_bit)
+}
+
+// Only in these binades can a double be halfway between the two closest decimals.
+type TieField = u64 where 998 <= it <= 1073
+
+// Scaled so that its interval is from 1 to 10 wide, the value is an odd number of halves.
+fn tie_in(field: TieField, pick: u64) -> u64 {
+  twos = Int(field) - 1075
+  half = u64(1) << (digits.interval_log10(twos, false) - twos - 1)
+  field * binary.hidden_bit + ((pick | 1) *% half) % binary.hidden_bit
+}
+
+// The everyday method decides most ties, so each run also has one that's too small for it.
+test "drawn ties read back" (field: TieField, pick: u64) {
+  check_reads_back(tie_in(field, pick))
+  check_reads_back(tie_in(998 + field % 12, pick))
+}
