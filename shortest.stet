@@ -1,10 +1,12 @@
-// Prints doubles as the shortest decimals that read back exactly, and reads them back.
+// Prints doubles as the shortest decimals that read back exactly, or rounded to set places, and
+// reads them back.
 
 pub module
 
 import ./src/binary { infinity_bits, sign_bit }
 import ./src/digits
 import ./src/everyday { Binade }
+import ./src/fixed
 import ./src/glance
 import ./src/grammar
 import ./src/layout { TextSize }
@@ -15,6 +17,23 @@ import ./src/syntax
 
 // The size of the longest text, such as -2.2250738585072014e-308.
 pub const max_size = 24
+
+// The size of the longest rounded text: a sign, 339 digits, a point and 400 places.
+pub const max_rounded_size = 741
+
+// From 0 to 400. For a number from outside, `Places.of(n)` is none if it's out of range.
+pub type Places = fixed.Places
+
+// A power of ten, from -30 to 30. A shift of 3 prints meters as millimeters, and reads them back.
+pub type Shift = fixed.Shift
+
+// `:nearest` takes a half away from zero. `:up` is toward infinity and `:down` toward minus
+// infinity, but both give a number that's less than a millionth of the last place away.
+pub type Direction = fixed.Direction
+
+// How to round, as in `Format { places: 1, shift: 3, direction: :up }`. If they're left out, the
+// shift is 0 and the direction is `:nearest`.
+pub type Format = fixed.Format
 
 // The text takes `needed` bytes, and the buffer has fewer.
 pub data BufferTooSmall { needed: Size }
@@ -61,6 +80,27 @@ pub fn to_text(value: F64) -> Text {
   proof { spelling.is_ascii(buffer[..size], value.bits()) }
 
   buffer[..size].utf8() else never
+}
+
+// Like `write`, but multiplies the decimal that `write` gives by 10^shift, and rounds that to
+// exactly the format's places, with no exponent. Infinities and NaNs are written as by `write`.
+pub fn write_rounded(value: F64, format: Format, edit buffer: [u8]) -> Size fails BufferTooSmall {
+  claim never allocates
+
+  if not value.is_finite() { return write(value, edit buffer) }
+
+  number = fixed.round(value.bits(), format)
+  size = number.size(format.places)
+  if size > buffer.size { fail BufferTooSmall { needed: size } }
+  number.write(format.places, edit buffer[..size])
+  size
+}
+
+// Returns what `write_rounded` would write, as a new Text.
+pub fn to_rounded_text(value: F64, format: Format) -> Text {
+  var buffer = [u8(0); max_rounded_size]
+  size = write_rounded(value, format, edit buffer) catch _ { panic("the buffer is large enough") }
+  buffer[..size].utf8() else panic("the text is ASCII")
 }
 
 // Returns the double that's nearest to a decimal of any length, and gives a tie to the even one. A

@@ -1,6 +1,7 @@
-// Slow, exact versions of the package's jobs, written from SPEC.md and IEEE 754. Nothing here calls
-// the package's own code.
+// Slow, exact versions of the package's jobs, written from SPEC.md, NOTES.md and IEEE 754. Nothing
+// here calls the package's own code.
 
+import big { Nat }
 import ./exact { Fraction, fraction, nat }
 
 // The number digits * 10^exponent.
@@ -85,4 +86,39 @@ pub fn rounds_to(number: Fraction, bits: u64) -> Bool {
   margin_above = if is_infinite { 1 } else { value.halfway_to(value_of(bits + 1)).compare(number) }
   margin = min(margin_below, margin_above)
   margin > 0 or (margin == 0 and bits % 2 == 0)
+}
+
+// The size of a finite double's measure, counted in last places.
+pub fn measure_of(bits: u64, places: Int, shift: Int) -> Fraction {
+  magnitude = bits % (1 << 63)
+  if magnitude == 0 { return fraction(nat(0), 0, 0) }
+
+  found = search(magnitude)
+  fraction(nat(found.digits), 0, found.exponent + shift + places)
+}
+
+// The text of a finite double with set places. The direction is "nearest", "up" or "down".
+pub fn rounded_text_of(bits: u64, places: Int, shift: Int, direction: Str) -> Text {
+  is_negative = bits >= 1 << 63
+  count = round_size(measure_of(bits, places, shift), is_negative, direction)
+  digits = "{count}".pad_start(places + 1, '0')
+  point = digits.size - places
+  sign = if is_negative and count != nat(0) { "-" } else { "" }
+  if places == 0 { "{sign}{digits}" } else { "{sign}{digits[..point]}.{digits[point..]}" }
+}
+
+// Chooses between the whole numbers on either side of a measure's size.
+fn round_size(size: Fraction, is_negative: Bool, direction: Str) -> Nat {
+  inner = size.floor()
+  outer = inner.add(nat(1))
+  if direction == "nearest" {
+    halfway = fraction(inner, 0, 0).halfway_to(fraction(outer, 0, 0))
+    return if size.compare(halfway) < 0 { inner } else { outer }
+  }
+
+  millionths = inner.mul(nat(1_000_000))
+  if size.compare(fraction(millionths.add(nat(1)), 0, -6)) < 0 { return inner }
+  if size.compare(fraction(millionths.add(nat(999_999)), 0, -6)) > 0 { return outer }
+  (below, above) = if is_negative { (outer, inner) } else { (inner, outer) }
+  if direction == "up" { above } else { below }
 }

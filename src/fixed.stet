@@ -1,0 +1,89 @@
+// Rounds a double's shortest decimal to a set number of places, and writes that with no exponent.
+
+import ./binary { Sign, infinity_bits, sign_bit }
+import ./digits
+
+pub type Places = Int where 0 <= it <= 400
+pub type Shift = Int where -30 <= it <= 30
+pub type Direction = nearest | up | down
+
+// The number to round, or measure, is the value's shortest decimal times 10^shift.
+pub data Format { places: Places, shift: Shift = 0, direction: Direction = :nearest }
+
+// A whole number of last places, which is (-1)^sign * leading * 10^zeros. Zero has no sign and no
+// zeros.
+pub data Rounded { sign: Sign, leading: u64, zeros: Size }
+
+const zero = Rounded { sign: 0, leading: 0, zeros: 0 }
+
+// A measure is noise if this many times its distance from a number is less than one last place.
+const noise_divisor = 1_000_000
+
+// A shortest decimal has at most 17 digits. So if more than this many digits are to be dropped, the
+// whole measure is less than a millionth of the last place.
+const max_dropped = 17 + 5
+
+const powers_of_ten: List<i128> =
+  List.filled_by(max_dropped + 1, n => i128(5.pow(n)) * i128(1 << n))
+
+// Takes the bits of a finite double.
+pub fn round(bits: u64, format: Format) -> Rounded {
+  magnitude = bits & ~sign_bit
+  if magnitude == 0 { return zero }
+
+  number = digits.shortest(binary.unpack(magnitude))
+  all_digits = number.leading * 10 + if number.has_last { u64(number.last) } else { 0 }
+  tens = number.exponent - 1 + format.shift + format.places
+  round_decimal(Int(bits >> 63), all_digits, tens, format.direction)
+}
+
+// Rounds (-1)^sign * number * 10^tens to a whole number.
+fn round_decimal(sign: Sign, number: u64, tens: Int, direction: Direction) -> Rounded {
+  if tens >= 0 { return Rounded { sign, leading: number, zeros: tens } }
+  if tens < -max_dropped { return zero }
+
+  unit = powers_of_ten[-tens]
+  kept = number / unit
+  leading = u64(kept) + u64(goes_outward(number - kept * unit, unit, sign, direction))
+  if leading == 0 { zero } else { Rounded { sign, leading, zeros: 0 } }
+}
+
+// Whether a measure that's dropped / unit past a whole number rounds away from zero.
+fn goes_outward(dropped: i128, unit: i128, sign: Sign, direction: Direction) -> Bool {
+  if direction is :nearest { return 2 * dropped >= unit }
+  if dropped * noise_divisor < unit { return false }
+  if (unit - dropped) * noise_divisor < unit { return true }
+  (direction is :up) == (sign == 0)
+}
+
+// The size of the number's text.
+pub fn Rounded.size(self, places: Places) -> Size {
+  var length = 1, rest = @leading
+  while rest >= 10 {
+    rest /= 10
+    length += 1
+  }
+
+  @sign + max(length + @zeros, places + 1) + Int(places > 0)
+}
+
+// Fills a buffer that's just the size of the number's text.
+pub fn Rounded.write(self, places: Places, edit out: [u8]) {
+  // With no places, this is past the end.
+  point = out.size - places - Int(places > 0)
+
+  var rest = @leading, zeros = @zeros
+  for at in reverse 0..out.size {
+    if at < @sign {
+      out[at] = '-'
+    } else if at == point {
+      out[at] = '.'
+    } else if zeros > 0 {
+      out[at] = '0'
+      zeros -= 1
+    } else {
+      out[at] = '0' + u8(rest % 10)
+      rest /= 10
+    }
+  }
+}
