@@ -120,13 +120,26 @@ pub fn parse(text: [u8]) -> F64 fails NotANumber {
   claim if fails problem { grammar.fault(text) == problem.offset }
 
   // A decimal reads as the nearest double, and a tie goes to the even one.
-  claim if succeeds and division_is_correct() { grammar.reads_as(text, result) }
+  claim if succeeds and division_is_correct() { grammar.reads_as(text, result, 0) }
 
   // `parse_hard`, which allocates, only gets a decimal that's very near a tie, or at either end of
   // a double's range.
-  claim before parse_hard(_) { grammar.is_hard(text) }
+  claim before parse_hard(_, _) { grammar.is_hard(text, 0) }
 
-  try_parse(text) else parse_hard(text)
+  try_parse(text) else parse_hard(text, 0)
+}
+
+// Like `parse`, but divides the decimal exactly by 10^shift before it's rounded. So with a shift of
+// 3, "700.1" is read just as `parse` reads "0.7001".
+pub fn parse_shifted(text: [u8], shift: Shift) -> F64 fails NotANumber {
+  claim terminates
+  claim never panics except ["deep recursion"]
+  claim succeeds == grammar.is_number(text)
+  claim if fails problem { grammar.fault(text) == problem.offset }
+  claim if succeeds and division_is_correct() { grammar.reads_as(text, result, shift) }
+  claim before parse_hard(_, _) { grammar.is_hard(text, shift) }
+
+  parse_plainly(text, shift) else parse_hard(text, shift)
 }
 
 // What's saved comes back bit for bit. A NaN comes back as a NaN, and those all count as identical.
@@ -136,7 +149,7 @@ pub proof fn reads_back(value: F64, text: [u8]) {
   claim if division_is_correct() { identical(parse(text), value) }
 
   if value.is_finite() and parse(text) returns read and division_is_correct() {
-    grammar.has_one_reading(text, read.bits(), value.bits())
+    grammar.has_one_reading(text, 0, read.bits(), value.bits())
   }
 }
 
@@ -160,41 +173,58 @@ inline fn try_parse(text: [u8]) -> F64? fails NotANumber {
 
 // This is `simd` so that it isn't inlined into the caller's loop.
 simd fn parse_any(text: [u8]) -> F64? fails NotANumber {
-  if glance.read_scientific(text) is some(value) { value } else { parse_plainly(text) }
+  if glance.read_scientific(text) is some(value) { value } else { parse_plainly(text, 0) }
 }
 
-inline fn parse_plainly(text: [u8]) -> F64? fails NotANumber {
+inline fn parse_plainly(text: [u8], shift: Shift) -> F64? fails NotANumber {
+  claim never allocates
   claim never panics
   claim succeeds == grammar.is_number(text)
   claim if fails problem { grammar.fault(text) == problem.offset }
-  claim if succeeds and result is none { grammar.is_hard(text) }
+  claim if succeeds and result is none { grammar.is_hard(text, shift) }
   claim if succeeds and result is some(value) and division_is_correct() {
-    grammar.reads_as(text, value)
+    grammar.reads_as(text, value, shift)
   }
 
   (is_negative, start) = syntax.scan_sign(text, 0)
   sign = u64(is_negative) << 63
-  numeral = syntax.scan_numeral(text, start) catch problem {
+  scanned = syntax.scan_numeral(text, start) catch problem {
     return F64.from_bits(sign | (parse_word(text[start..]) else fail problem))
   }
 
-  proof nearest.limit_keeps_it_hard(text)
+  numeral = scanned.shifted(shift)
+  proof nearest.limit_keeps_it_hard(text, shift)
   magnitude = try nearest.try_round(numeral)
-  proof nearest.completes(text, numeral.value(), numeral.exponent, magnitude, sign | magnitude)
+  proof nearest.completes(
+    text,
+    shift,
+    numeral.value(),
+    numeral.exponent,
+    magnitude,
+    sign | magnitude,
+  )
   F64.from_bits(sign | magnitude)
 }
 
 // This scans the text again, so that all the rest of the reader can claim never to allocate.
-fn parse_hard(text: [u8]) -> F64 {
+fn parse_hard(text: [u8], shift: Shift) -> F64 {
   proved require grammar.is_decimal(text)
   claim never panics except ["deep recursion"]
-  claim grammar.rounds_to(text, result.bits())
+  claim grammar.rounds_to(text, result.bits(), shift)
 
   (is_negative, start) = syntax.scan_sign(text, 0)
   sign = u64(is_negative) << 63
-  numeral = syntax.scan_numeral(text, start) catch _ { never }
+  scanned = syntax.scan_numeral(text, start) catch _ { never }
+  numeral = scanned.shifted(shift)
   magnitude = nearest.round_exactly(numeral)
-  proof nearest.completes(text, numeral.value(), numeral.exponent, magnitude, sign | magnitude)
+  proof nearest.completes(
+    text,
+    shift,
+    numeral.value(),
+    numeral.exponent,
+    magnitude,
+    sign | magnitude,
+  )
   F64.from_bits(sign | magnitude)
 }
 

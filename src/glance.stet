@@ -24,7 +24,7 @@ const max_long = 24
 pub spec fn is_right(text: [u8], answer: F64?) -> Bool {
   value = answer else return true
   grammar.is_decimal(text)
-    and (not rounding.division_is_correct() or grammar.rounds_to(text, value.bits()))
+    and (not rounding.division_is_correct() or grammar.rounds_to(text, value.bits(), 0))
 }
 
 // Reads a number that has no exponent. A caller that searches for the end of a line 16 bytes at a
@@ -59,7 +59,7 @@ pub inline fn read_scientific(text: [u8]) -> F64? {
   bits = try nearest.estimate(digits, tens - places)
   proof {
     grammar.reads_form(text, sign + 1, end)
-    nearest.completes(text, digits, tens - places, bits, (u64(sign) << 63) | bits)
+    nearest.completes(text, 0, digits, tens - places, bits, (u64(sign) << 63) | bits)
   }
 
   F64.from_bits((u64(sign) << 63) | bits)

@@ -93,22 +93,25 @@ pub spec fn is_tidy(text: [u8]) -> Bool {
     and (point(text) == sign(text) + 1 or byte_at(text, sign(text)) != '0')
 }
 
-// Whether a text is a decimal that rounds to the double with these bits, with the same sign.
-pub spec fn rounds_to(text: [u8], bits: u64) -> Bool {
-  is_decimal(text) and rounding.rounds_to(digits(text), tens(text), bits - sign(text) * (1 << 63))
+// Whether a text is a decimal that, divided by 10^shift, rounds to the double with these bits, with
+// the same sign.
+pub spec fn rounds_to(text: [u8], bits: u64, shift: Int) -> Bool {
+  is_decimal(text)
+    and rounding.rounds_to(digits(text), tens(text) - shift, bits - sign(text) * (1 << 63))
 }
 
 // Whether this is the right value for a text that's a number.
-pub spec fn reads_as(text: [u8], value: F64) -> Bool {
-  if is_decimal(text) { return rounds_to(text, value.bits()) }
+pub spec fn reads_as(text: [u8], value: F64, shift: Int) -> Bool {
+  if is_decimal(text) { return rounds_to(text, value.bits(), shift) }
   if is_nan(text) { value.is_nan() } else { value.bits() == sign(text) * (1 << 63) + (0x7ff << 52) }
 }
 
-pub spec fn is_hard(text: [u8]) -> Bool {
-  is_decimal(text) and rounding.is_hard(digits(text), tens(text))
+pub spec fn is_hard(text: [u8], shift: Int) -> Bool {
+  is_decimal(text) and rounding.is_hard(digits(text), tens(text) - shift)
 }
 
 // A check of these definitions on known texts.
 claim is_decimal("-.5"), is_decimal("+2."), sign("-0") == 1, sign("+1") == 0
 claim digits("-06.020E+23") == 6020, tens("-06.020E+23") == 20, tens("1e-07") == -7
 claim fault("") == 0, fault("-.e1") == 2, fault("1.2.3") == 3, fault("1e+") == 3, fault("1 ") == 1
+claim rounds_to("1300", 0x3ff4_cccc_cccc_cccd, 3), rounds_to("0.013", 0x3ff4_cccc_cccc_cccd, -2)

@@ -24,7 +24,7 @@ pub spec fn is_text_of(written: [u8], bits: u64) -> Bool {
 
   digits = grammar.digits(written)
   tens = grammar.tens(written)
-  grammar.rounds_to(written, bits)
+  grammar.rounds_to(written, bits, 0)
     and grammar.is_tidy(written)
     and brevity.is_shortest(digits, tens, magnitude)
     and written == text(digits, tens, sign)

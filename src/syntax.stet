@@ -9,8 +9,8 @@ NotANumber is Shown {
   fn text(self) -> Text { "not a number, at byte {@offset}" }
 }
 
-// No text has enough digits to bring an exponent this large back into a double's range, so all
-// larger ones give the same answer.
+// No text has enough digits to bring an exponent this large back into a double's range, even with a
+// shift, so all larger ones give the same answer.
 pub const huge_exponent = 1 << 58
 
 // A number without its sign. Its value is all of its digits, as one whole number, times
@@ -31,6 +31,11 @@ pub spec fn Numeral.is_valid(self) -> Bool {
 pub spec fn limited(exponent: Int) -> Int { min(max(exponent, -huge_exponent), huge_exponent) }
 
 pub inline fn Numeral.size(self) -> Int { @whole.size + @fraction.size }
+
+// Divides by 10^shift.
+pub inline fn Numeral.shifted(self, shift: Int) -> Numeral {
+  Numeral { ..self, exponent: @exponent - shift }
+}
 
 // Counts from the first digit, and passes over the point.
 pub inline fn Numeral.digit(self, index: Int) -> u8 {

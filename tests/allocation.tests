@@ -2,7 +2,7 @@
 // whole call.
 
 import random
-import shortest { parse, to_text }
+import shortest { parse, parse_shifted, to_text }
 import sim
 import ../bench/samples { Kind }
 
@@ -28,6 +28,16 @@ test "nor does reading an unusual form, or refusing a text" {
   }
 
   expect bytes_to_read("0.{"3".repeat(1000)}") == 0
+}
+
+test "nor does reading an ordinary text with a shift, or refusing one" {
+  for text in ["700.1", "1530.5227865013966", "1e310", "inf", "700.1 mm"] {
+    bytes = sim.bytes_allocated(() => {
+      _ = parse_shifted(text, 3) catch _ {}
+    })
+
+    expect (text, bytes) == (text, 0)
+  }
 }
 
 test "the big numbers that a tie needs are counted" { expect bytes_to_read("9007199254740993") > 0 }

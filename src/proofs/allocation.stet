@@ -214,16 +214,16 @@ proof fn halfway_grows(digits: Int, other: Int, tens: Int, bits: Int, extra: Int
 }
 
 // A decimal whose exponent is beyond the scanner's limit is hard anyway, unless it's zero.
-pub proof fn limit_keeps_it_hard(text: [u8]) {
+pub proof fn limit_keeps_it_hard(text: [u8], shift: Int) {
   spec digits = grammar.digits(text)
   spec end = grammar.digits_end(text)
-  spec limited = syntax.limited(grammar.exponent_at(text, end)) - grammar.places(text)
+  spec limited = syntax.limited(grammar.exponent_at(text, end)) - grammar.places(text) - shift
+  spec tens = grammar.tens(text) - shift
 
-  require text.size <= 1 << 56
+  require text.size <= 1 << 56, shift.abs() <= 1 << 56
 
-  claim if is_hard(digits, limited) { is_hard(digits, grammar.tens(text)) }
+  claim if is_hard(digits, limited) { is_hard(digits, tens) }
 
-  tens = grammar.tens(text)
   if digits > 0 and tens > limited {
     rounding.overflows(digits, tens, 1)
   } else if tens < limited {

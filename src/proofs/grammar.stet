@@ -113,13 +113,13 @@ pub proof fn has_no_other_bytes(text: [u8]) {
   }
 }
 
-pub proof fn has_one_reading(text: [u8], one: u64, other: u64) {
-  require rounds_to(text, one), rounds_to(text, other)
+pub proof fn has_one_reading(text: [u8], shift: Int, one: u64, other: u64) {
+  require rounds_to(text, one, shift), rounds_to(text, other, shift)
   claim one == other
 
   rounding.rounding_is_unique(
     digits(text),
-    tens(text),
+    tens(text) - shift,
     one - sign(text) * (1 << 63),
     other - sign(text) * (1 << 63),
   )

@@ -327,43 +327,45 @@ proof fn five_to_the(n: Int) {
 }
 
 // An exponent that's beyond the scanner's limit gives the same answer as that limit.
-proof fn limit_is_harmless(text: [u8], bits: Int) {
+proof fn limit_is_harmless(text: [u8], shift: Int, bits: Int) {
   spec digits = grammar.digits(text)
   spec exponent = grammar.exponent_at(text, grammar.digits_end(text))
-  spec limited = syntax.limited(exponent) - grammar.places(text)
+  spec limited = syntax.limited(exponent) - grammar.places(text) - shift
+  spec tens = grammar.tens(text) - shift
 
-  require text.size <= 1 << 56
+  require text.size <= 1 << 56, shift.abs() <= 1 << 56
 
-  claim if rounds_to(digits, limited, bits) { rounds_to(digits, grammar.tens(text), bits) }
+  claim if rounds_to(digits, limited, bits) { rounds_to(digits, tens, bits) }
 
   if rounds_to(digits, limited, bits) and exponent.abs() > syntax.huge_exponent {
     end = grammar.digits_end(text)
     if exponent < 0 or digits == 0 {
       grammar.number_is_bounded(text[..end])
       rounding.underflows(digits, limited, end)
-      rounding.underflows(digits, grammar.tens(text), end)
+      rounding.underflows(digits, tens, end)
       rounding.rounding_is_unique(digits, limited, bits, 0)
     } else {
       rounding.overflows(digits, limited, 1)
-      rounding.overflows(digits, grammar.tens(text), 1)
+      rounding.overflows(digits, tens, 1)
       rounding.rounding_is_unique(digits, limited, bits, infinity_bits)
     }
   }
 }
 
 // The bits that the scanner's parts round to, with the text's sign, are the text's value.
-pub proof fn completes(text: [u8], digits: Int, tens: Int, magnitude: u64, bits: u64) {
+pub proof fn completes(text: [u8], shift: Int, digits: Int, tens: Int, magnitude: u64, bits: u64) {
   spec exponent = grammar.exponent_at(text, grammar.digits_end(text))
 
-  require text.size <= 1 << 56, grammar.is_decimal(text), digits == grammar.digits(text)
-  require tens == syntax.limited(exponent) - grammar.places(text)
+  require text.size <= 1 << 56, shift.abs() <= 1 << 56
+  require grammar.is_decimal(text), digits == grammar.digits(text)
+  require tens == syntax.limited(exponent) - grammar.places(text) - shift
   require bits == (u64(grammar.sign(text)) << 63) | magnitude
 
   claim if rounds_to(digits, tens, magnitude) {
-    grammar.rounds_to(text, F64.from_bits(bits).bits())
+    grammar.rounds_to(text, F64.from_bits(bits).bits(), shift)
   }
 
-  limit_is_harmless(text, magnitude)
+  limit_is_harmless(text, shift, magnitude)
   if magnitude <= infinity_bits {
     prove bits == grammar.sign(text) * (1 << 63) + magnitude
     prove F64.from_bits(bits).bits() == bits

@@ -1,0 +1,105 @@
+import big { Nat }
+import random
+import shortest { Direction, Format, NotANumber, Shift, parse, parse_shifted, to_rounded_text }
+import ../bench/samples { Kind }
+import ./exact { fraction, nat }
+import ./model
+
+fn shown(text: Str, shift: Shift) -> Text { shortest.to_text(parse_shifted(text, shift)) }
+
+test shown {
+  "700.1", 3                      => "0.7001"
+  "-0", 3                         => "-0"
+  "1e310", 3                      => "1e307"
+  "1e-322", 3                     => "0"
+  "9007199254740993000", 3        => "9007199254740992"
+  "9007199254740993000.1", 3      => "9007199254740994"
+  "1e-330", -30                   => "1e-300"
+  "1e300", -30                    => "inf"
+  "1e99999999999999999999", 30    => "inf"
+  "-1e-99999999999999999999", -30 => "-0"
+}
+
+test "the words and the refusals are the same with every shift" {
+  for shift in -30..=30 {
+    expect ["inf", "-Infinity", "nan"].map(word => shown(word, shift)) == ["inf", "-inf", "nan"]
+    expect parse_shifted("700.1 mm", shift) fails NotANumber { offset: 5 }
+  }
+}
+
+type Reading = accepted(u64) | refused(Size)
+
+fn reading(text: [u8], shift: Shift?) -> Reading {
+  value = (if shift is some(n) { parse_shifted(text, n) } else { parse(text) }) catch problem {
+    return :refused(problem.offset)
+  }
+
+  :accepted(value.bits())
+}
+
+test "every short text is read as by parse with no shift, and refused as by it with any" {
+  set_time_limit(120s)
+  alphabet = "07.e+-x"
+  for size in 0..=5 {
+    for code in 0..alphabet.size.pow(size) {
+      text = List.filled_by(size, i => alphabet[code / alphabet.size.pow(i) % alphabet.size])
+      plain = reading(text, none)
+      shifted = reading(text, code % 61 - 30)
+      expect (text, reading(text, 0)) == (text, plain)
+      expect if plain is :refused(_) { shifted == plain } else { shifted is :accepted(_) }
+    }
+  }
+}
+
+test "random decimals are divided exactly, and then rounded once" (seed: u64, shift: Shift) {
+  var rng = random.new(seed)
+  for size in 1..=25 {
+    digits = Text.from_latin1(List.filled_by(size, _ => u8(48 + rng.below(10))))
+    point = rng.below(size + 1)
+    exponent = if rng.below(2) == 0 { 0 } else { rng.below(760) - 390 }
+    number = fraction(Nat.parse_decimal(digits) else never, 0, exponent - (size - point) - shift)
+    value = parse_shifted("{digits[..point]}.{digits[point..]}e{exponent}", shift)
+    expect model.rounds_to(number, value.bits())
+  }
+}
+
+test "a tie after the shift goes to the even double, and the least nudge decides it" {
+  for bits in [u64(0), 1, F64(0.7001).bits(), F64(1.3).bits(), F64.max_value().bits()] {
+    halfway = model.value_of(bits).halfway_to(model.value_of(bits + 1))
+    for shift in [Shift(-30), -1, 3, 30] {
+      digits = halfway.times_pow10(1200 + shift).floor()
+      below = digits.checked_sub(nat(1)) else never
+      expect parse_shifted("{digits}e-1200", shift).bits() == bits + bits % 2
+      expect parse_shifted("{digits.add(nat(1))}e-1200", shift).bits() == bits + 1
+      expect parse_shifted("{below}e-1200", shift).bits() == bits
+    }
+  }
+}
+
+// Tries the fewest places that hold all of the measure's digits, and the most that are allowed.
+fn check_round_trip(value: F64, shift: Shift) {
+  fewest = if value == 0.0 { 0 } else { max(-model.search(value.abs().bits()).exponent - shift, 0) }
+  for places in [fewest, 400] {
+    for direction in Direction.all {
+      text = to_rounded_text(value, Format { places, shift, direction })
+      expect parse_shifted(text, shift).bits() == if value == 0.0 { 0 } else { value.bits() }
+    }
+  }
+}
+
+test "the far ends come back bit for bit, and negative zero as zero" {
+  for value in [0.0, 5e-324, 2.2250738585072014e-308, 1e23, F64.max_value()] {
+    for shift in [Shift(-30), 0, 30] {
+      check_round_trip(value, shift)
+      check_round_trip(-value, shift)
+    }
+  }
+}
+
+test "each kind of value comes back if the places hold all of its digits" (
+  seed: u64,
+  shift: Shift,
+) {
+  var rng = random.new(seed)
+  for kind in Kind.all { check_round_trip(samples.draw(kind, edit rng), shift) }
+}
