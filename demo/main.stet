@@ -1,7 +1,8 @@
-// Saves made-up kite plans, and loads them again.
+// Saves made-up kite plans, loads them again, and lists their measures with set places.
 
 import io
-import shortest
+import shortest { Format, Places }
+import unicode
 import ./kites
 import ./plan
 
@@ -9,14 +10,20 @@ fn main() -> u8 {
   match Env.args() {
     ["save", folder] => save("{folder}")
     ["load", file] => load("{file}")
-    else => {
-      Log.line("usage: kites save FOLDER, or kites load FILE")
-      return 2
-    }
+    ["list", file, places] => list("{file}", parse_places(places) else return usage())
+    else => return usage()
   }
 
   0
 }
+
+// Returns the exit code.
+fn usage() -> u8 {
+  Log.line("usage: kites save FOLDER, kites load FILE, or kites list FILE PLACES (0 to 400)")
+  2
+}
+
+fn parse_places(text: Str) -> Places? { Places.of(try text.to_int()) }
 
 fn save(folder: Path) {
   io.make_folders(folder)
@@ -32,4 +39,14 @@ fn load(file: Path) {
     text = shortest.to_text(measure.value)
     Console.print("{measure.name.pad_end(17)} {text.pad_end(20)} {measure.value.bits().hex(16)}")
   }
+}
+
+// Every number has the same places, so aligning them on the right lines up their points.
+fn list(file: Path, places: Places) {
+  rows = plan.decode(io.read_text(file)).measures.map(measure => row_for(measure, places))
+  for line in unicode.format_table(rows, [:left, :right]).lines() { Console.print(line) }
+}
+
+fn row_for(measure: plan.Measure, places: Places) -> List<Text> {
+  [measure.name, shortest.to_rounded_text(measure.value, Format { places })]
 }

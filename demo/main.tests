@@ -1,20 +1,20 @@
 import system { FakeDisk }
+import server/scenarios { CommandResult, run_command, write_file }
 import ./plan { BadLine, Plan }
-
-with Fs, Disk, FileInfo, FileControl = FakeDisk.new()
 
 fn bits_of(kite: Plan) -> List<(Text, u64)> {
   kite.measures.map(measure => (measure.name, measure.value.bits()))
 }
 
-test "each saved plan loads with every bit intact" {
+test "each saved plan loads with every bit intact"
+    with Fs, Disk, FileInfo, FileControl = FakeDisk.new() {
   save("plans")
   for (name, kite) in kites.all() {
     expect bits_of(plan.decode(io.read_text("plans/{name}.kite"))) == bits_of(kite)
   }
 }
 
-test "a saved plan shows what was typed" {
+test "a saved plan shows what was typed" with Fs, Disk, FileInfo, FileControl = FakeDisk.new() {
   save("plans")
   expect io.read_text("plans/diamond.kite").starts_with("spine = 1.3\ncross spar = 1.1\n")
   expect io.read_text("plans/delta.kite").ends_with("left tow offset = -0\n")
@@ -58,4 +58,51 @@ test "with any stray character in it, a value is read whole or refused" {
       }
     }
   }
+}
+
+test "list shows the delta plan with its points in one column" with scenarios {
+  scenarios.run(main, autostart: false, () => {
+    expect run_command("save plans").exit_code == 0
+    expect run_command("list plans/delta.kite 3") == CommandResult {
+      stdout: """
+        span               2.400
+        keel               0.950
+        wing spar          1.531
+        spreader           0.800
+        washout           -1.500
+        right tow offset   0.000
+        left tow offset    0.000
+
+        """,
+    }
+  })
+}
+
+test "list lines up any names and sizes" with scenarios {
+  scenarios.run(main, autostart: false, () => {
+    write_file("odd.kite", "凧 = 99.96\nthe line from the bridle = -1e6\nlift = inf\n")
+    expect run_command("list odd.kite 1").stdout.lines() == [
+      "凧                             100.0",
+      "the line from the bridle  -1000000.0",
+      "lift                             inf",
+    ]
+
+    write_file("one.kite", "keel = 0.95")
+    expect run_command("list one.kite 0").stdout == "keel  1\n"
+    expect run_command("list one.kite 400").stdout == "keel  0.95{"0".repeat(398)}\n"
+
+    write_file("empty.kite", "")
+    expect run_command("list empty.kite 3") == CommandResult {}
+  })
+}
+
+test "bad places get the usage message" with scenarios {
+  scenarios.run(main, autostart: false, () => {
+    write_file("one.kite", "keel = 0.95")
+    for places in ["401", "-1", "two", "1.5", "''", "", "3 4", "99999999999999999999"] {
+      answer = run_command("list one.kite {places}")
+      expect (answer.exit_code, answer.stdout) == (2, "")
+      expect answer.stderr.starts_with("usage: kites ")
+    }
+  })
 }
