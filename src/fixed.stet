@@ -1,7 +1,13 @@
 // Rounds a double's shortest decimal to a set number of places, and writes that with no exponent.
 
+part proofs/fixed
+
 import ./binary { Sign, infinity_bits, sign_bit }
-import ./digits
+import ./digits { Digits }
+import ./grammar
+import ./layout
+import ./measure
+import ./spelling { is_text_of }
 
 pub type Places = Int where 0 <= it <= 400
 pub type Shift = Int where -30 <= it <= 30
@@ -14,6 +20,12 @@ pub data Format { places: Places, shift: Shift = 0, direction: Direction = :near
 // zeros.
 pub data Rounded { sign: Sign, leading: u64, zeros: Size }
 
+pub spec fn Rounded.count(self) -> Int { signed(@sign, @leading * pow10(@zeros)) }
+
+spec fn signed(sign: Int, size: Int) -> Int {
+  if sign == 1 { -size } else { size }
+}
+
 const zero = Rounded { sign: 0, leading: 0, zeros: 0 }
 
 // A measure is noise if this many times its distance from a number is less than one last place.
@@ -22,26 +34,48 @@ const noise_divisor = 1_000_000
 // A shortest decimal has at most 17 digits. So if more than this many digits are to be dropped, the
 // whole measure is less than a millionth of the last place.
 const max_dropped = 17 + 5
+const digits_limit: u64 = 100_000_000_000_000_000
 
 const powers_of_ten: List<i128> =
   List.filled_by(max_dropped + 1, n => i128(5.pow(n)) * i128(1 << n))
 
 // Takes the bits of a finite double.
 pub fn round(bits: u64, format: Format) -> Rounded {
+  proved require bits % sign_bit < infinity_bits
+  claim never panics
+  claim every saved: List<u8> {
+    if is_text_of(saved, bits) { measure.is_count_of(result.count(), saved, format) }
+  }
+
   magnitude = bits & ~sign_bit
+  proof if magnitude == 0 { zero_is_saved_as_zero(bits, format) }
   if magnitude == 0 { return zero }
 
   number = digits.shortest(binary.unpack(magnitude))
+  proof layout.spells(number, bits)
   all_digits = number.leading * 10 + if number.has_last { u64(number.last) } else { 0 }
   tens = number.exponent - 1 + format.shift + format.places
-  round_decimal(Int(bits >> 63), all_digits, tens, format.direction)
+  rounded = round_decimal(Int(bits >> 63), all_digits, tens, format.direction)
+  prove every saved: List<u8> {
+    if is_text_of(saved, bits) { measure.is_count_of(rounded.count(), saved, format) }
+  } by {
+    rounds_as_saved(rounded.count(), number, bits, saved, format)
+  }
+
+  rounded
 }
 
 // Rounds (-1)^sign * number * 10^tens to a whole number.
 fn round_decimal(sign: Sign, number: u64, tens: Int, direction: Direction) -> Rounded {
+  proved require 0 < number < digits_limit, tens.abs() <= 1000
+  claim never panics
+  claim measure.is_rounded(result.count(), signed(sign, number), tens, direction)
+
   if tens >= 0 { return Rounded { sign, leading: number, zeros: tens } }
+  proof if tens < -max_dropped { is_all_noise(signed(sign, number), tens, direction) }
   if tens < -max_dropped { return zero }
 
+  proof power_is_right(-tens)
   unit = powers_of_ten[-tens]
   kept = number / unit
   leading = u64(kept) + u64(goes_outward(number - kept * unit, unit, sign, direction))

@@ -89,7 +89,7 @@ proof fn plain_ignores_a_zero(digits: Int, tens: Int, sign: Int) {
   }
 }
 
-proof fn reads_back(digits: Int, tens: Int, sign: Int) {
+pub proof fn reads_back(digits: Int, tens: Int, sign: Int) {
   spec spelled = text(digits, tens, sign)
   spec dropped_zeros = grammar.tens(spelled) - tens
 

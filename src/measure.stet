@@ -1,0 +1,54 @@
+// What it means to round a saved decimal to set places. This module is only for claims, and it uses
+// none of the printer's code.
+
+part proofs/measure
+
+import ./fixed { Direction, Format }
+import ./grammar
+
+// A decimal's digits as one whole number, with its sign.
+pub spec fn signed_digits(text: [u8]) -> Int {
+  if grammar.sign(text) == 1 { -grammar.digits(text) } else { grammar.digits(text) }
+}
+
+// Counted in last places, the measure of a saved decimal is its signed digits times 10^this.
+pub spec fn tens_of(saved: [u8], format: Format) -> Int {
+  grammar.tens(saved) + format.shift + format.places
+}
+
+// Whether the measure of a saved decimal rounds to this many last places.
+pub spec fn is_count_of(count: Int, saved: [u8], format: Format) -> Bool {
+  grammar.is_decimal(saved)
+    and is_rounded(count, signed_digits(saved), tens_of(saved, format), format.direction)
+}
+
+// Whether `count` is the whole number that digits * 10^tens rounds to. A power is 1 if its exponent
+// is negative, so `above / unit` is how far the count is above that measure.
+pub spec fn is_rounded(count: Int, digits: Int, tens: Int, direction: Direction) -> Bool {
+  opaque
+
+  unit = pow10(-tens)
+  above = count * unit - digits * pow10(tens)
+  match direction {
+    :nearest => 2 * above.abs() < unit or (2 * above.abs() == unit and (above > 0) == (digits > 0))
+    :up => is_next(above, unit)
+    :down => is_next(-above, unit)
+  }
+}
+
+// Whether a number that's `past / unit` beyond the measure is the one to take. It is if only noise
+// parts them. Otherwise it has to be the first that isn't short of the measure, and the one before
+// it has to be short by more than noise.
+pub spec fn is_next(past: Int, unit: Int) -> Bool {
+  is_noise(past, unit) or (0 <= past < unit and not is_noise(past - unit, unit))
+}
+
+pub spec fn is_noise(distance: Int, unit: Int) -> Bool { 1_000_000 * distance.abs() < unit }
+
+// A check of these definitions on known values: two halves, and the edge of the noise on each side.
+claim is_rounded(268, 2675, -1, :nearest), not is_rounded(267, 2675, -1, :nearest)
+claim is_rounded(-13, -125, -1, :nearest), not is_rounded(-12, -125, -1, :nearest)
+claim is_rounded(-1, -15, -1, :up), is_rounded(-2, -15, -1, :down), is_rounded(1200, 12, 2, :up)
+claim is_rounded(300, 3_000_000_009, -7, :up), not is_rounded(301, 3_000_000_009, -7, :up)
+claim is_rounded(301, 300_000_001, -6, :up), not is_rounded(300, 300_000_001, -6, :up)
+claim is_rounded(800, 7_999_999_991, -7, :down), is_rounded(799, 799_999_999, -6, :down)
