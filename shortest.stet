@@ -10,6 +10,7 @@ import ./src/fixed
 import ./src/glance
 import ./src/grammar
 import ./src/layout { TextSize }
+import ./src/measure { is_rounded_text_of }
 import ./src/nearest
 import ./src/rounding
 import ./src/spelling { is_text_of }
@@ -86,11 +87,29 @@ pub fn to_text(value: F64) -> Text {
 // exactly the format's places, with no exponent. Infinities and NaNs are written as by `write`.
 pub fn write_rounded(value: F64, format: Format, edit buffer: [u8]) -> Size fails BufferTooSmall {
   claim never allocates
+  claim terminates
+  claim never panics
+
+  // The buffer gets the whole rounded text and nothing else, or is left alone.
+  claim if succeeds { is_rounded_text_of(buffer[..result], value.bits(), format) }
+  claim if succeeds { buffer[result..] == (old buffer)[result..] } else { buffer == old buffer }
+
+  // It only fails if that text doesn't fit, and then says how long it is.
+  claim if buffer.size >= max_rounded_size { succeeds }
+  claim if fails problem {
+    problem.needed > buffer.size and is_rounded_size_of(problem.needed, value, format)
+  }
 
   if not value.is_finite() { return write(value, edit buffer) }
 
   number = fixed.round(value.bits(), format)
   size = number.size(format.places)
+  prove every text: List<u8> {
+    if is_rounded_text_of(text, value.bits(), format) { text.size == size }
+  } by {
+    measure.has_one_size(text, number.count(), value.bits(), format)
+  }
+
   if size > buffer.size { fail BufferTooSmall { needed: size } }
   number.write(format.places, edit buffer[..size])
   size
@@ -98,9 +117,14 @@ pub fn write_rounded(value: F64, format: Format, edit buffer: [u8]) -> Size fail
 
 // Returns what `write_rounded` would write, as a new Text.
 pub fn to_rounded_text(value: F64, format: Format) -> Text {
+  claim terminates
+  claim never panics
+  claim is_rounded_text_of(result, value.bits(), format)
+
   var buffer = [u8(0); max_rounded_size]
-  size = write_rounded(value, format, edit buffer) catch _ { panic("the buffer is large enough") }
-  buffer[..size].utf8() else panic("the text is ASCII")
+  size = write_rounded(value, format, edit buffer) catch _ { never }
+  proof measure.is_ascii(buffer[..size], value.bits(), format)
+  buffer[..size].utf8() else never
 }
 
 // Returns the double that's nearest to a decimal of any length, and gives a tie to the even one. A
@@ -161,6 +185,13 @@ pub spec fn division_is_correct() -> Bool { rounding.division_is_correct() }
 spec fn is_size_of(size: Int, value: F64) -> Bool {
   every text: List<u8> {
     if is_text_of(text, value.bits()) { text.size == size }
+  }
+}
+
+// The same for its rounded text.
+spec fn is_rounded_size_of(size: Int, value: F64, format: Format) -> Bool {
+  every text: List<u8> {
+    if is_rounded_text_of(text, value.bits(), format) { text.size == size }
   }
 }
 

@@ -3,6 +3,7 @@
 part proofs/fixed
 
 import ./binary { Sign, infinity_bits, sign_bit }
+import ./brevity { length }
 import ./digits { Digits }
 import ./grammar
 import ./layout
@@ -20,7 +21,13 @@ pub data Format { places: Places, shift: Shift = 0, direction: Direction = :near
 // zeros.
 pub data Rounded { sign: Sign, leading: u64, zeros: Size }
 
-pub spec fn Rounded.count(self) -> Int { signed(@sign, @leading * pow10(@zeros)) }
+pub spec fn Rounded.is_valid(self) -> Bool {
+  @zeros <= 1000 and (@leading > 0 or (@sign == 0 and @zeros == 0))
+}
+
+pub spec fn Rounded.digits(self) -> Int { @leading * pow10(@zeros) }
+
+pub spec fn Rounded.count(self) -> Int { signed(@sign, @digits()) }
 
 spec fn signed(sign: Int, size: Int) -> Int {
   if sign == 1 { -size } else { size }
@@ -43,9 +50,8 @@ const powers_of_ten: List<i128> =
 pub fn round(bits: u64, format: Format) -> Rounded {
   proved require bits % sign_bit < infinity_bits
   claim never panics
-  claim every saved: List<u8> {
-    if is_text_of(saved, bits) { measure.is_count_of(result.count(), saved, format) }
-  }
+  claim result.is_valid(), length(result.leading) + result.zeros <= 309 + 30 + format.places
+  claim measure.is_count_of(result.count(), bits, format)
 
   magnitude = bits & ~sign_bit
   proof if magnitude == 0 { zero_is_saved_as_zero(bits, format) }
@@ -56,12 +62,12 @@ pub fn round(bits: u64, format: Format) -> Rounded {
   all_digits = number.leading * 10 + if number.has_last { u64(number.last) } else { 0 }
   tens = number.exponent - 1 + format.shift + format.places
   rounded = round_decimal(Int(bits >> 63), all_digits, tens, format.direction)
-  prove every saved: List<u8> {
-    if is_text_of(saved, bits) { measure.is_count_of(rounded.count(), saved, format) }
-  } by {
-    rounds_as_saved(rounded.count(), number, bits, saved, format)
+  proof {
+    has_few_digits(rounded.leading)
+    layout.has_its_length(number)
   }
 
+  proof rounds_as_saved(rounded.count(), number, bits, format)
   rounded
 }
 
@@ -70,6 +76,8 @@ fn round_decimal(sign: Sign, number: u64, tens: Int, direction: Direction) -> Ro
   proved require 0 < number < digits_limit, tens.abs() <= 1000
   claim never panics
   claim measure.is_rounded(result.count(), signed(sign, number), tens, direction)
+  claim result.is_valid(), result.leading <= number, result.zeros == max(tens, 0)
+  claim tens < 0 or result.leading == number
 
   if tens >= 0 { return Rounded { sign, leading: number, zeros: tens } }
   proof if tens < -max_dropped { is_all_noise(signed(sign, number), tens, direction) }
@@ -92,22 +100,44 @@ fn goes_outward(dropped: i128, unit: i128, sign: Sign, direction: Direction) -> 
 
 // The size of the number's text.
 pub fn Rounded.size(self, places: Places) -> Size {
-  var length = 1, rest = @leading
+  proved require @is_valid()
+  claim never panics
+  claim result == measure.size_for(@count(), places)
+  claim result <= 2 + max(length(@leading) + @zeros, places + 1)
+
+  proof if @leading > 0 { zeros_add_length(@leading, @zeros) }
+  prove length(@leading) <= 20
+  var width = 1, rest = @leading
   while rest >= 10 {
+    invariant width - 1 + length(rest) == length(@leading), width >= 1
+    decreases rest
+
     rest /= 10
-    length += 1
+    width += 1
   }
 
-  @sign + max(length + @zeros, places + 1) + Int(places > 0)
+  @sign + max(width + @zeros, places + 1) + Int(places > 0)
 }
 
 // Fills a buffer that's just the size of the number's text.
 pub fn Rounded.write(self, places: Places, edit out: [u8]) {
+  proved require @is_valid(), out.size == measure.size_for(@count(), places)
+  claim never panics
+  claim measure.has_places(out, places), measure.signed_digits(out) == @count()
+
   // With no places, this is past the end.
   point = out.size - places - Int(places > 0)
 
   var rest = @leading, zeros = @zeros
   for at in reverse 0..out.size {
+    invariant every done in at..out.size {
+      out[done] == spelling.plain_byte(@digits(), -places, @sign, done)
+    }
+
+    invariant at <= @sign
+      or rest * pow10(zeros)
+        == spelling.dropped(@digits(), spelling.place_at(at - 1, point) + places)
+
     if at < @sign {
       out[at] = '-'
     } else if at == point {
@@ -120,4 +150,6 @@ pub fn Rounded.write(self, places: Places, edit out: [u8]) {
       rest /= 10
     }
   }
+
+  proof reads_back(out, @digits(), places, @sign)
 }

@@ -3,8 +3,33 @@
 
 part proofs/measure
 
+import ./brevity { length }
 import ./fixed { Direction, Format }
 import ./grammar
+import ./rounding
+import ./spelling { is_text_of }
+
+// Whether this is the rounded text of the double with these bits.
+pub spec fn is_rounded_text_of(written: [u8], bits: u64, format: Format) -> Bool {
+  opaque
+
+  if bits % (1 << 63) >= 0x7ff << 52 { return is_text_of(written, bits) }
+  has_places(written, format.places) and is_count_of(signed_digits(written), bits, format)
+}
+
+// Whether a text is a decimal with just this many places, and no exponent. It has a point only if
+// it has places, and at least one digit before that, with no zeros to spare. Its only sign is a
+// minus, which a zero never has.
+pub spec fn has_places(text: [u8], places: Int) -> Bool {
+  first = grammar.sign(text)
+  point = grammar.point(text)
+  grammar.is_decimal(text)
+    and grammar.digits_end(text) == text.size
+    and text.size - point == (if places == 0 { 0 } else { 1 + places })
+    and grammar.is_digit(grammar.byte_at(text, first))
+    and (point == first + 1 or grammar.byte_at(text, first) != '0')
+    and (first == 0 or grammar.digits(text) > 0)
+}
 
 // A decimal's digits as one whole number, with its sign.
 pub spec fn signed_digits(text: [u8]) -> Int {
@@ -16,10 +41,17 @@ pub spec fn tens_of(saved: [u8], format: Format) -> Int {
   grammar.tens(saved) + format.shift + format.places
 }
 
-// Whether the measure of a saved decimal rounds to this many last places.
-pub spec fn is_count_of(count: Int, saved: [u8], format: Format) -> Bool {
-  grammar.is_decimal(saved)
-    and is_rounded(count, signed_digits(saved), tens_of(saved, format), format.direction)
+// Whether the measure of the double with these bits rounds to this many last places.
+pub spec fn is_count_of(count: Int, bits: u64, format: Format) -> Bool {
+  opaque
+
+  any saved: List<u8> {
+    is_text_of(saved, bits) and is_count_for(count, saved, format)
+  }
+}
+
+pub spec fn is_count_for(count: Int, saved: [u8], format: Format) -> Bool {
+  is_rounded(count, signed_digits(saved), tens_of(saved, format), format.direction)
 }
 
 // Whether `count` is the whole number that digits * 10^tens rounds to. A power is 1 if its exponent
@@ -45,7 +77,12 @@ pub spec fn is_next(past: Int, unit: Int) -> Bool {
 
 pub spec fn is_noise(distance: Int, unit: Int) -> Bool { 1_000_000 * distance.abs() < unit }
 
-// A check of these definitions on known values: two halves, and the edge of the noise on each side.
+// A check of these definitions on known texts.
+claim has_places("-0.13", 2), has_places("10", 0), not has_places("1.0", 2), not has_places("1.", 0)
+claim not has_places("-0.00", 2), not has_places("01.0", 1), not has_places(".5", 1)
+claim not has_places("+1", 0), not has_places("1e1", 0)
+
+// And on known values: two halves, and the edge of the noise on each side.
 claim is_rounded(268, 2675, -1, :nearest), not is_rounded(267, 2675, -1, :nearest)
 claim is_rounded(-13, -125, -1, :nearest), not is_rounded(-12, -125, -1, :nearest)
 claim is_rounded(-1, -15, -1, :up), is_rounded(-2, -15, -1, :down), is_rounded(1200, 12, 2, :up)

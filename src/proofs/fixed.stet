@@ -20,12 +20,12 @@ proof fn is_all_noise(digits: Int, tens: Int, direction: Direction) {
 }
 
 // The saved text has the same number as the shortest digits, without the zeros that pad those.
-proof fn rounds_as_saved(count: Int, number: Digits, bits: u64, saved: [u8], format: Format) {
+proof fn rounds_as_saved(count: Int, number: Digits, bits: u64, format: Format) {
   spec sign = bits / sign_bit
   spec tens = number.exponent - 1
+  spec saved = spelling.text(number.value(), tens, sign)
 
   require number.is_shortest_for(bits % sign_bit), 0 < bits % sign_bit < infinity_bits
-  require is_text_of(saved, bits)
   require measure.is_rounded(
     count,
     signed(sign, number.value()),
@@ -33,11 +33,10 @@ proof fn rounds_as_saved(count: Int, number: Digits, bits: u64, saved: [u8], for
     format.direction,
   )
 
-  claim measure.is_count_of(count, saved, format)
+  claim measure.is_count_of(count, bits, format)
 
   layout.spells(number, bits)
   layout.has_its_length(number)
-  spelling.is_unique(saved, spelling.text(number.value(), tens, sign), bits)
   spelling.reads_back(number.value(), tens, sign)
   measure.ignores_zeros(
     count,
@@ -46,14 +45,46 @@ proof fn rounds_as_saved(count: Int, number: Digits, bits: u64, saved: [u8], for
     format.direction,
     grammar.tens(saved) - tens,
   )
+  spelling.suffix_is_right(number.place())
+  prove saved.size <= 1000
+  prove is_text_of(saved, bits) and measure.is_count_for(count, saved, format)
 }
 
 proof fn zero_is_saved_as_zero(bits: u64, format: Format) {
   require bits % sign_bit == 0
-  claim every saved: List<u8> {
-    if is_text_of(saved, bits) { measure.is_count_of(0, saved, format) }
-  }
+  claim measure.is_count_of(0, bits, format)
 
   prove grammar.digits("0") == 0, grammar.digits("-0") == 0
-  prove grammar.is_decimal("0"), grammar.is_decimal("-0")
+
+  if bits == 0 {
+    prove is_text_of("0", bits) and measure.is_count_for(0, "0", format)
+  } else {
+    prove is_text_of("-0", bits) and measure.is_count_for(0, "-0", format)
+  }
+}
+
+proof fn zeros_add_length(leading: Int, zeros: Int) {
+  require leading > 0, zeros >= 0
+  decreases zeros
+  claim length(leading * pow10(zeros)) == length(leading) + zeros
+
+  if zeros > 0 { zeros_add_length(leading, zeros - 1) }
+}
+
+proof fn has_few_digits(n: Int) {
+  require 0 <= n <= digits_limit
+  claim length(n) <= if n < digits_limit { 17 } else { 18 }
+}
+
+// The grammar reads the bytes that were written as the number that they were written from.
+proof fn reads_back(text: [u8], digits: Int, places: Int, sign: Sign) {
+  require digits >= sign, places >= 0, text.size == measure.size_for(signed(sign, digits), places)
+  require every at in 0..text.size { text[at] == spelling.plain_byte(digits, -places, sign, at) }
+  claim measure.has_places(text, places), measure.signed_digits(text) == signed(sign, digits)
+
+  middle = spelling.point(spelling.first_place(digits, -places), sign)
+  prove grammar.sign(text) == sign
+  grammar.reads_form(text, middle, text.size)
+  spelling.spells_a_prefix(text, digits, -places, sign, text.size)
+  spelling.drops_all(digits, middle - sign - 1 + places)
 }

@@ -21,3 +21,79 @@ proof fn ignores_a_zero(count: Int, digits: Int, tens: Int, direction: Direction
 
   cases tens > 0
 }
+
+pub proof fn is_ascii(written: [u8], bits: u64, format: Format) {
+  require is_rounded_text_of(written, bits, format)
+  claim every byte in written { byte < 128 }
+
+  if bits % (1 << 63) >= 0x7ff << 52 {
+    spelling.is_ascii(written, bits)
+  } else {
+    grammar.has_no_other_bytes(written)
+  }
+}
+
+// The size of the text of this many last places.
+pub spec fn size_for(count: Int, places: Int) -> Int {
+  Int(count < 0) + max(length(count.abs()), places + 1) + Int(places > 0)
+}
+
+// Every text that's right for a finite double has the same size.
+pub proof fn has_one_size(written: [u8], count: Int, bits: u64, format: Format) {
+  require bits % (1 << 63) < 0x7ff << 52
+  require is_rounded_text_of(written, bits, format), is_count_of(count, bits, format)
+  claim written.size == size_for(count, format.places)
+
+  prove every saved: List<u8> {
+    if is_text_of(saved, bits) and is_count_for(count, saved, format) {
+      count == signed_digits(written)
+    }
+  } by {
+    counts_for(signed_digits(written), saved, bits, format)
+    has_one_count(
+      count,
+      signed_digits(written),
+      signed_digits(saved),
+      tens_of(saved, format),
+      format.direction,
+    )
+  }
+
+  has_its_size(written, format.places)
+}
+
+// A double has only one saved text, so that's the one that its count is for.
+proof fn counts_for(count: Int, saved: [u8], bits: u64, format: Format) {
+  require is_count_of(count, bits, format), is_text_of(saved, bits)
+  claim is_count_for(count, saved, format)
+
+  prove every other: List<u8> {
+    if is_text_of(other, bits) { other == saved }
+  } by {
+    spelling.is_unique(other, saved, bits)
+  }
+}
+
+proof fn has_one_count(one: Int, other: Int, digits: Int, tens: Int, direction: Direction) {
+  require is_rounded(one, digits, tens, direction), is_rounded(other, digits, tens, direction)
+  claim one == other
+
+  rounding.keeps_order(one + 1, other, pow10(-tens))
+  rounding.keeps_order(other + 1, one, pow10(-tens))
+}
+
+proof fn has_its_size(text: [u8], places: Int) {
+  require places >= 0, has_places(text, places)
+  claim text.size == size_for(signed_digits(text), places)
+
+  whole = text[grammar.sign(text)..grammar.point(text)]
+  fraction = text[text.size - places..]
+  digits = grammar.digits(text)
+  grammar.joins_the_digits(text, whole, fraction)
+  grammar.size_of_number(whole + fraction, 0)
+  if digits > 0 {
+    brevity.length_is_right(digits)
+    if length(digits) > whole.size + places { pow10_grows(whole.size + places, length(digits) - 1) }
+    if length(digits) < whole.size + places { pow10_grows(length(digits), whole.size + places - 1) }
+  }
+}

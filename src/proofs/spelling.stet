@@ -147,10 +147,10 @@ proof fn plain_reads_back(spelled: [u8], digits: Int, tens: Int, sign: Int) {
 }
 
 // Each prefix of the text spells the number's digits down to some place.
-proof fn spells_a_prefix(spelled: [u8], digits: Int, tens: Int, sign: Int, end: Int) {
+pub proof fn spells_a_prefix(spelled: [u8], digits: Int, tens: Int, sign: Int, end: Int) {
   spec middle = point(first_place(digits, tens), sign)
 
-  require digits > 0,
+  require digits >= 0,
     tens <= 0,
     0 <= sign <= end <= spelled.size,
     sign <= 1,
