@@ -94,6 +94,12 @@ pub fn write_rounded(value: F64, format: Format, edit buffer: [u8]) -> Size fail
   claim if succeeds { is_rounded_text_of(buffer[..result], value.bits(), format) }
   claim if succeeds { buffer[result..] == (old buffer)[result..] } else { buffer == old buffer }
 
+  // It's within half a place of the measure for nearest. For up or down it's within one, and is on
+  // the wrong side only by noise.
+  claim if succeeds and value.is_finite() {
+    measure.is_close(buffer[..result], value.bits(), format)
+  }
+
   // It only fails if that text doesn't fit, and then says how long it is.
   claim if buffer.size >= max_rounded_size { succeeds }
   claim if fails problem {
@@ -112,6 +118,7 @@ pub fn write_rounded(value: F64, format: Format, edit buffer: [u8]) -> Size fail
 
   if size > buffer.size { fail BufferTooSmall { needed: size } }
   number.write(format.places, edit buffer[..size])
+  proof measure.stays_close(buffer[..size], value.bits(), format)
   size
 }
 
@@ -120,6 +127,7 @@ pub fn to_rounded_text(value: F64, format: Format) -> Text {
   claim terminates
   claim never panics
   claim is_rounded_text_of(result, value.bits(), format)
+  claim if value.is_finite() { measure.is_close(result, value.bits(), format) }
 
   var buffer = [u8(0); max_rounded_size]
   size = write_rounded(value, format, edit buffer) catch _ { never }
@@ -175,6 +183,29 @@ pub proof fn reads_back(value: F64, text: [u8]) {
   if value.is_finite() and parse(text) returns read and division_is_correct() {
     grammar.has_one_reading(text, 0, read.bits(), value.bits())
   }
+}
+
+// So does a finite value's rounded text, in every direction, if no digit was lost and it's read
+// with the same shift. Only negative zero comes back as zero.
+pub proof fn rounded_reads_back(value: F64, format: Format, text: [u8]) {
+  require value.is_finite(), holds_all_digits(value, format)
+  require is_rounded_text_of(text, value.bits(), format), text.size <= Size.max_items()
+  claim parse_shifted(text, format.shift) succeeds
+  claim if division_is_correct() {
+    parse_shifted(text, format.shift).bits()
+      == if value.bits() == sign_bit { 0 } else { value.bits() }
+  }
+
+  measure.reads_back(text, value.bits(), format)
+  if parse_shifted(text, format.shift) returns read and division_is_correct() {
+    expected = if value.bits() == sign_bit { u64(0) } else { value.bits() }
+    grammar.has_one_reading(text, format.shift, read.bits(), expected)
+  }
+}
+
+// Whether the format's places hold all of the digits of a finite value's measure.
+pub spec fn holds_all_digits(value: F64, format: Format) -> Bool {
+  measure.holds_all_digits(value.bits(), format)
 }
 
 // Whether floats are divided as IEEE 754 says. Stet promises that, but its prover doesn't know it.

@@ -44,10 +44,39 @@ fn save(value: F64, edit page: [u8]) -> Size {
   shortest.write(value, edit page)
 }
 
+fn reload_rounded(value: F64, format: shortest.Format) -> F64 {
+  require value.is_finite()
+  claim terminates
+  claim if shortest.holds_all_digits(value, format) { succeeds }
+  claim if succeeds and shortest.holds_all_digits(value, format) and shortest.division_is_correct() {
+    result.bits() == if value.bits() == 1 << 63 { 0 } else { value.bits() }
+  }
+
+  text = shortest.to_rounded_text(value, format)
+  proof if shortest.holds_all_digits(value, format) {
+    shortest.rounded_reads_back(value, format, text)
+  }
+
+  shortest.parse_shifted(text, format.shift)
+}
+
+fn save_rounded(value: F64, format: shortest.Format, edit page: [u8]) -> Size {
+  claim never allocates
+  claim never panics
+  claim if page.size >= 741 { succeeds }
+  claim if succeeds { page[result..] == (old page)[result..] } else { page == old page }
+
+  shortest.write_rounded(value, format, edit page)
+}
+
 fn main() {
   var page = [u8(0); 24]
   size = save(reload(reload_from_buffer(1.3)), edit page)
   Console.print(page[..size].utf8_lossy())
+
+  format = shortest.Format { places: 1, shift: 3, direction: :up }
+  rounded_size = save_rounded(reload_rounded(0.7001, format), format, edit page)
+  Console.print(page[..rounded_size].utf8_lossy())
 }
 END
 

@@ -77,10 +77,48 @@ pub spec fn is_next(past: Int, unit: Int) -> Bool {
 
 pub spec fn is_noise(distance: Int, unit: Int) -> Bool { 1_000_000 * distance.abs() < unit }
 
+// Whether a decimal is as near to a finite double's measure as the workshop needs, whatever the
+// rule for rounding is.
+pub spec fn is_close(written: [u8], bits: u64, format: Format) -> Bool {
+  every saved: List<u8> {
+    if is_text_of(saved, bits) { is_close_to(written, saved, format) }
+  }
+}
+
+pub spec fn is_close_to(written: [u8], saved: [u8], format: Format) -> Bool {
+  measure_tens = grammar.tens(saved) + format.shift
+  lowest = min(min(measure_tens, grammar.tens(written)), -format.places)
+
+  // These three are in units of 10^lowest.
+  exact = signed_digits(saved) * pow10(measure_tens - lowest)
+  shown = signed_digits(written) * pow10(grammar.tens(written) - lowest)
+  last_place = pow10(-format.places - lowest)
+  match format.direction {
+    :nearest => 2 * (shown - exact).abs() <= last_place
+    :up => shown - exact < last_place and 1_000_000 * (exact - shown) < last_place
+    :down => exact - shown < last_place and 1_000_000 * (shown - exact) < last_place
+  }
+}
+
+// Whether a finite double's measure is a whole number of last places.
+pub spec fn holds_all_digits(bits: u64, format: Format) -> Bool {
+  every saved: List<u8> {
+    if is_text_of(saved, bits) { is_whole(saved, format) }
+  }
+}
+
+pub spec fn is_whole(saved: [u8], format: Format) -> Bool {
+  signed_digits(saved) % pow10(-tens_of(saved, format)) == 0
+}
+
 // A check of these definitions on known texts.
 claim has_places("-0.13", 2), has_places("10", 0), not has_places("1.0", 2), not has_places("1.", 0)
 claim not has_places("-0.00", 2), not has_places("01.0", 1), not has_places(".5", 1)
 claim not has_places("+1", 0), not has_places("1e1", 0)
+claim is_whole("0.7001", Format { places: 1, shift: 3 }), not is_whole("1.25", Format { places: 1 })
+claim is_whole("1200", Format { places: 0, shift: -2 })
+claim is_close_to("1531", "1.5305", Format { places: 0, shift: 3, direction: :up })
+claim not is_close_to("1530", "1.5305", Format { places: 0, shift: 3, direction: :up })
 
 // And on known values: two halves, and the edge of the noise on each side.
 claim is_rounded(268, 2675, -1, :nearest), not is_rounded(267, 2675, -1, :nearest)

@@ -97,3 +97,75 @@ proof fn has_its_size(text: [u8], places: Int) {
     if length(digits) < whole.size + places { pow10_grows(length(digits), whole.size + places - 1) }
   }
 }
+
+pub proof fn stays_close(written: [u8], bits: u64, format: Format) {
+  require is_rounded_text_of(written, bits, format), bits % (1 << 63) < 0x7ff << 52
+  claim is_close(written, bits, format)
+
+  prove every saved: List<u8> {
+    if is_text_of(saved, bits) { is_close_to(written, saved, format) }
+  } by {
+    counts_for(signed_digits(written), saved, bits, format)
+    prove grammar.tens(written) == -format.places
+  }
+}
+
+// A text that has all of the measure's digits stands for the same number as the saved one, once the
+// shift is undone.
+pub proof fn reads_back(written: [u8], bits: u64, format: Format) {
+  spec expected = if bits == 1 << 63 { u64(0) } else { bits }
+
+  require is_rounded_text_of(written, bits, format), bits % (1 << 63) < 0x7ff << 52
+  require holds_all_digits(bits, format)
+
+  claim grammar.rounds_to(written, expected, format.shift)
+
+  prove every saved: List<u8> {
+    if is_text_of(saved, bits) { grammar.rounds_to(written, expected, format.shift) }
+  } by {
+    counts_for(signed_digits(written), saved, bits, format)
+    loses_nothing(
+      signed_digits(written),
+      signed_digits(saved),
+      tens_of(saved, format),
+      format.direction,
+    )
+    if bits % (1 << 63) == 0 {
+      prove grammar.digits("0") == 0, grammar.digits("-0") == 0
+      rounding.underflows(0, -format.places - format.shift, 0)
+    } else {
+      rounds_alike(written, saved, bits, format)
+    }
+  }
+}
+
+proof fn loses_nothing(count: Int, digits: Int, tens: Int, direction: Direction) {
+  require is_rounded(count, digits, tens, direction), digits % pow10(-tens) == 0
+  claim count * pow10(-tens) == digits * pow10(tens)
+
+  has_one_count(count, digits / pow10(-tens) * pow10(tens), digits, tens, direction)
+}
+
+proof fn rounds_alike(written: [u8], saved: [u8], bits: u64, format: Format) {
+  spec tens = tens_of(saved, format)
+  spec magnitude = bits % (1 << 63)
+
+  require has_places(written, format.places), is_text_of(saved, bits), 0 < magnitude < 0x7ff << 52
+  require signed_digits(written) * pow10(-tens) == signed_digits(saved) * pow10(tens)
+
+  claim grammar.rounds_to(written, bits, format.shift)
+
+  brevity.shortest_rounds(grammar.digits(saved), grammar.tens(saved), magnitude)
+  prove grammar.tens(written) == -format.places
+  prove grammar.sign(written) == grammar.sign(saved)
+  if tens >= 0 {
+    rounding.rounds_with_zeros(grammar.digits(saved), grammar.tens(saved), magnitude, tens)
+  } else {
+    rounding.rounds_with_zeros(
+      grammar.digits(written),
+      -format.places - format.shift,
+      magnitude,
+      -tens,
+    )
+  }
+}
