@@ -62,11 +62,7 @@ pub fn round(bits: u64, format: Format) -> Rounded {
   all_digits = number.leading * 10 + if number.has_last { u64(number.last) } else { 0 }
   tens = number.exponent - 1 + format.shift + format.places
   rounded = round_decimal(Int(bits >> 63), all_digits, tens, format.direction)
-  proof {
-    has_few_digits(rounded.leading)
-    layout.has_its_length(number)
-  }
-
+  proof has_few_digits(rounded.leading)
   proof rounds_as_saved(rounded.count(), number, bits, format)
   rounded
 }
@@ -80,7 +76,6 @@ fn round_decimal(sign: Sign, number: u64, tens: Int, direction: Direction) -> Ro
   claim tens < 0 or result.leading == number
 
   if tens >= 0 { return Rounded { sign, leading: number, zeros: tens } }
-  proof if tens < -max_dropped { is_all_noise(signed(sign, number), tens, direction) }
   if tens < -max_dropped { return zero }
 
   proof power_is_right(-tens)
@@ -106,7 +101,6 @@ pub fn Rounded.size(self, places: Places) -> Size {
   claim result <= 2 + max(length(@leading) + @zeros, places + 1)
 
   proof if @leading > 0 { zeros_add_length(@leading, @zeros) }
-  prove length(@leading) <= 20
   var width = 1, rest = @leading
   while rest >= 10 {
     invariant width - 1 + length(rest) == length(@leading), width >= 1

@@ -6,17 +6,6 @@ part of fixed
 proof fn power_is_right(n: Int) {
   require 0 <= n <= max_dropped
   claim powers_of_ten[n] == pow10(n)
-
-  prove every each in 0..max_dropped + 1 { powers_of_ten[each] == pow10(each) }
-}
-
-proof fn is_all_noise(digits: Int, tens: Int, direction: Direction) {
-  require digits.abs() < digits_limit, tens < -max_dropped
-  claim measure.is_rounded(0, digits, tens, direction)
-
-  prove pow10(23) == 100_000_000_000_000_000_000_000
-
-  pow10_grows(23, -tens)
 }
 
 // The saved text has the same number as the shortest digits, without the zeros that pad those.
@@ -36,7 +25,6 @@ proof fn rounds_as_saved(count: Int, number: Digits, bits: u64, format: Format) 
   claim measure.is_count_of(count, bits, format)
 
   layout.spells(number, bits)
-  layout.has_its_length(number)
   spelling.reads_back(number.value(), tens, sign)
   measure.ignores_zeros(
     count,
@@ -45,8 +33,8 @@ proof fn rounds_as_saved(count: Int, number: Digits, bits: u64, format: Format) 
     format.direction,
     grammar.tens(saved) - tens,
   )
-  spelling.suffix_is_right(number.place())
-  prove saved.size <= 1000
+
+  // This is the saved text that the claim says there is.
   prove is_text_of(saved, bits) and measure.is_count_for(count, saved, format)
 }
 
@@ -55,12 +43,6 @@ proof fn zero_is_saved_as_zero(bits: u64, format: Format) {
   claim measure.is_count_of(0, bits, format)
 
   prove grammar.digits("0") == 0, grammar.digits("-0") == 0
-
-  if bits == 0 {
-    prove is_text_of("0", bits) and measure.is_count_for(0, "0", format)
-  } else {
-    prove is_text_of("-0", bits) and measure.is_count_for(0, "-0", format)
-  }
 }
 
 proof fn zeros_add_length(leading: Int, zeros: Int) {
@@ -83,7 +65,6 @@ proof fn reads_back(text: [u8], digits: Int, places: Int, sign: Sign) {
   claim measure.has_places(text, places), measure.signed_digits(text) == signed(sign, digits)
 
   middle = spelling.point(spelling.first_place(digits, -places), sign)
-  prove grammar.sign(text) == sign
   grammar.reads_form(text, middle, text.size)
   spelling.spells_a_prefix(text, digits, -places, sign, text.size)
   spelling.drops_all(digits, middle - sign - 1 + places)

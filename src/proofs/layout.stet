@@ -3,7 +3,7 @@
 
 part of layout
 
-pub proof fn has_its_length(number: Digits) {
+proof fn has_its_length(number: Digits) {
   require number.is_valid()
   claim brevity.length(number.value()) == 17 - Int(number.is_short())
 }

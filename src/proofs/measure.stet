@@ -18,8 +18,6 @@ pub proof fn ignores_zeros(count: Int, digits: Int, tens: Int, direction: Direct
 proof fn ignores_a_zero(count: Int, digits: Int, tens: Int, direction: Direction) {
   claim is_rounded(count, 10 * digits, tens - 1, direction)
     == is_rounded(count, digits, tens, direction)
-
-  cases tens > 0
 }
 
 pub proof fn is_ascii(written: [u8], bits: u64, format: Format) {
@@ -77,9 +75,6 @@ proof fn counts_for(count: Int, saved: [u8], bits: u64, format: Format) {
 proof fn has_one_count(one: Int, other: Int, digits: Int, tens: Int, direction: Direction) {
   require is_rounded(one, digits, tens, direction), is_rounded(other, digits, tens, direction)
   claim one == other
-
-  rounding.keeps_order(one + 1, other, pow10(-tens))
-  rounding.keeps_order(other + 1, one, pow10(-tens))
 }
 
 proof fn has_its_size(text: [u8], places: Int) {
@@ -130,20 +125,13 @@ pub proof fn reads_back(written: [u8], bits: u64, format: Format) {
       tens_of(saved, format),
       format.direction,
     )
-    if bits % (1 << 63) == 0 {
-      prove grammar.digits("0") == 0, grammar.digits("-0") == 0
-      rounding.underflows(0, -format.places - format.shift, 0)
-    } else {
-      rounds_alike(written, saved, bits, format)
-    }
+    if bits % (1 << 63) != 0 { rounds_alike(written, saved, bits, format) }
   }
 }
 
 proof fn loses_nothing(count: Int, digits: Int, tens: Int, direction: Direction) {
   require is_rounded(count, digits, tens, direction), digits % pow10(-tens) == 0
   claim count * pow10(-tens) == digits * pow10(tens)
-
-  has_one_count(count, digits / pow10(-tens) * pow10(tens), digits, tens, direction)
 }
 
 proof fn rounds_alike(written: [u8], saved: [u8], bits: u64, format: Format) {
