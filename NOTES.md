@@ -16,7 +16,5 @@ None.
 10. Places outside 0 to 400, or a shift outside -30 to 30, are never clamped.
 
 ## Other rules
-- Nearest takes a half away from zero. Up never goes below the measure and down never above it, except that both give a number that's less than a millionth of the last place away.
-- A rounded text has exactly its places, at least one digit before the point, no spare zeros there, and no exponent. It has no minus sign if its digits are all zeros. Infinities and non-numbers print as they're saved.
-- The demo's `list FILE PLACES` shows each measure to the nearest and unshifted, with the points lined up. Bad PLACES gets the usage message and exit code 2.
 - In a demo plan, a name ends at its line's first `=`, and all the rest of the line has to be the number. A name can't start with a byte order mark, though the file can.
+- The demo's `list` puts `inf`, `-inf` and `nan`, which have no point, at the right of the column. It shows a control character in a name as U+FFFD, so that the column stays straight.
