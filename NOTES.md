@@ -17,7 +17,7 @@
 11. A value that's read with a unit is, bit for bit, what `parse` gives for the bytes that are reported as its number. `parse` and `parse_shifted` themselves refuse units.
 
 ## Other rules
-- A unit can't look like more of its number. It has no digit before its first letter other than `e` or `x`, unless it starts like `1/min`. An `e` that touches the number can't be followed by a sign, a space or the end, and no letter can touch `inf`, `infinity` or `nan`.
+- A unit can't look like more of its number. It has no digit before its first letter other than `e` or `x`, unless it starts like `1/min`. An `e` where the exponent would start is a broken exponent if a bare sign, a space or the end follows it. No letter can touch `inf`, `infinity` or `nan`.
 - Around a unit, tabs, line ends and form feeds count as spaces. A no-break space is part of the unit.
 - In a demo plan, a name ends at its line's first `=`, and all the rest of the line has to be the number and any unit. A unit can't hold an `=`, so two measures on one line are refused. A name can't start with a byte order mark, though the file can.
 - The demo's `list` puts `inf`, `-inf` and `nan`, which have no point, at the right of the column. It shows a control character in a name or a unit as U+FFFD, so that the column stays straight.

@@ -1,5 +1,5 @@
 // Prints doubles as the shortest decimals that read back exactly, or rounded to set places, and
-// reads them back.
+// reads them back, with or without a unit.
 
 pub module
 
@@ -15,6 +15,7 @@ import ./src/nearest
 import ./src/rounding
 import ./src/spelling { is_text_of }
 import ./src/syntax
+import ./src/units
 
 // The size of the longest text, such as -2.2250738585072014e-308.
 pub const max_size = 24
@@ -46,6 +47,10 @@ BufferTooSmall is Shown {
 // The text stops being a decimal at `offset`, which is its size if it ends too soon. So a wrong
 // word, such as "infinit" or "nan1", is refused at its first letter.
 pub type NotANumber = syntax.NotANumber
+
+// A value, and the parts of its text that are the number and the unit. The unit is empty if there's
+// none.
+pub data Quantity { value: F64, number: [u8], unit: [u8] }
 
 // Writes a value at the start of the buffer, in ASCII, and returns how many bytes that took.
 pub fn write(value: F64, edit buffer: [u8]) -> Size fails BufferTooSmall {
@@ -172,6 +177,18 @@ pub fn parse_shifted(text: [u8], shift: Shift) -> F64 fails NotANumber {
   claim before parse_hard(_, _) { grammar.is_hard(text, shift) }
 
   parse_plainly(text, shift) else parse_hard(text, shift)
+}
+
+// Reads a number as `parse` does, and then any unit, as in "1.3 m" or "-1.5°". The unit is the rest
+// of the text, without the spaces around it, and nothing is converted.
+//
+// If there's no number, or the rest looks like more of it, as in "1,3 m" or "1½ in", the text is
+// refused just as `parse` refuses it.
+pub fn parse_with_unit(text: [u8]) -> Quantity fails NotANumber {
+  // A text that can't be split is all left to `parse`, which says where it goes wrong.
+  size = units.number_size(text) else text.size
+  number = text[..size]
+  Quantity { value: parse(number), number, unit: text[size..].trim() }
 }
 
 // What's saved comes back bit for bit. A NaN comes back as a NaN, and those all count as identical.

@@ -2,7 +2,7 @@
 // whole call.
 
 import random
-import shortest { parse, parse_shifted, to_text }
+import shortest { parse, parse_shifted, parse_with_unit, to_text }
 import sim
 import ../bench/samples { Kind }
 
@@ -34,6 +34,16 @@ test "nor does reading an ordinary text with a shift, or refusing one" {
   for text in ["700.1", "1530.5227865013966", "1e310", "inf", "700.1 mm"] {
     bytes = sim.bytes_allocated(() => {
       _ = parse_shifted(text, 3) catch _ {}
+    })
+
+    expect (text, bytes) == (text, 0)
+  }
+}
+
+test "nor does reading an ordinary text with a unit, or refusing one" {
+  for text in ["700.1 mm", "-1.5°", "42 g/m²", "120", "inf m", "1½ in", "mm"] {
+    bytes = sim.bytes_allocated(() => {
+      _ = parse_with_unit(text) catch _ {}
     })
 
     expect (text, bytes) == (text, 0)

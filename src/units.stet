@@ -1,0 +1,76 @@
+// Finds where a number ends and its unit starts.
+
+import unicode
+import ./syntax
+
+// Returns the size of the number that a text starts with. It's none if there's no number, or if
+// what follows looks like more of it, since "1,3 m" mustn't be read as 1 with the unit ",3 m".
+pub fn number_size(text: [u8]) -> Size? {
+  (_, start) = syntax.scan_sign(text, 0)
+  size = try (decimal_end(text, start) else word_end(text, start))
+  if has_stray_digit(text[size..].trim()) { none } else { size }
+}
+
+// An `e` starts the unit in "2em", but in "2e" or "2e-m" it's an exponent that has lost its digits.
+fn decimal_end(text: [u8], start: Size) -> Size? {
+  point = skip_digits(text, start)
+  has_point = text.get(point) == '.'
+  digits_end = if has_point { skip_digits(text, point + 1) } else { point }
+  if digits_end - start == Int(has_point) { return none }
+  if text.get(digits_end) is not some('e' | 'E') { return digits_end }
+
+  (_, first) = syntax.scan_sign(text, digits_end + 1)
+  end = skip_digits(text, first)
+  if end > first { return end }
+  has_sign = first > digits_end + 1
+  if has_sign or first == text.size or text[first].is_space() { none } else { digits_end }
+}
+
+fn skip_digits(text: [u8], start: Size) -> Size {
+  var at = start
+  while at < text.size and text[at].is_digit() { at += 1 }
+
+  at
+}
+
+// No letter may touch the word, or "nanometers" would be a NaN.
+fn word_end(text: [u8], start: Size) -> Size? {
+  rest = text[start..]
+  size = if starts_with_word(rest, "infinity") { 8 } else { 3 }
+  if not (starts_with_word(rest, "inf") or starts_with_word(rest, "nan")) { return none }
+  if kind_at(rest, size) is :letter { none } else { start + size }
+}
+
+fn starts_with_word(text: [u8], word: [u8]) -> Bool {
+  text.first_items(word.size).equals_no_case_ascii(word)
+}
+
+// Whether a digit comes before the unit's first letter. An `e` or an `x` doesn't count as one,
+// since it can join two parts of a number, as in "1 e5" or "2x10^3". Nor does the 1 of "1/min" as a
+// digit.
+fn has_stray_digit(unit: [u8]) -> Bool {
+  start = if unit.starts_with("1/") and kind_at(unit, 2) is :letter { 2 } else { 0 }
+  for at in start..unit.size {
+    match kind_at(unit, at) {
+      :digit => return true
+      :letter => if unit[at] is not 'e' | 'E' | 'x' | 'X' { return false }
+      :other => {}
+    }
+  }
+
+  false
+}
+
+type Kind = digit | letter | other
+
+// Goes by Unicode, so that "½" is a digit and "м" a letter. A byte that starts no character is
+// neither.
+fn kind_at(text: [u8], at: Int) -> Kind {
+  (char, _) = text.decode_char(at) else return :other
+  if unicode.is_letter(char) { return :letter }
+  if unicode.category(char) is :decimal_number | :letter_number | :other_number {
+    :digit
+  } else {
+    :other
+  }
+}

@@ -1,0 +1,124 @@
+import shortest { NotANumber, parse, parse_shifted, parse_with_unit, to_text }
+
+// Returns the value as it's printed, the number and the unit.
+fn parts(text: Str) -> (Text, Text, Text) {
+  quantity = parse_with_unit(text)
+  (to_text(quantity.value), quantity.number.utf8_lossy(), quantity.unit.utf8_lossy())
+}
+
+test parts {
+  "1.3 m"               => ("1.3", "1.3", "m")
+  "1.3m"                => ("1.3", "1.3", "m")
+  "1.3   m  "           => ("1.3", "1.3", "m")
+  "1.3\tm\r\n"          => ("1.3", "1.3", "m")
+  "-1.5°"               => ("-1.5", "-1.5", "°")
+  "12 %"                => ("12", "12", "%")
+  "0.715 m2"            => ("0.715", "0.715", "m2")
+  "42 g/m²"             => ("42", "42", "g/m²")
+  "7.7 sq ft"           => ("7.7", "7.7", "sq ft")
+  "4.5e-5m"             => ("4.5e-5", "4.5e-5", "m")
+  "+.5 in"              => ("0.5", "+.5", "in")
+  "2.in"                => ("2", "2.", "in")
+  "-0 mm"               => ("-0", "-0", "mm")
+  "9007199254740993 nm" => ("9007199254740992", "9007199254740993", "nm")
+  "0.7999999999999999"  => ("0.7999999999999999", "0.7999999999999999", "")
+  "120 "                => ("120", "120", "")
+  "700.1 mm"            => ("700.1", "700.1", "mm")
+  "2em"                 => ("2", "2", "em")
+  "2E3eV"               => ("2000", "2E3", "eV")
+  "2 e"                 => ("2", "2", "e")
+  "60 1/min"            => ("60", "60", "1/min")
+  "1e999 m"             => ("inf", "1e999", "m")
+  "-Infinity m"         => ("-inf", "-Infinity", "m")
+  "inf%"                => ("inf", "inf", "%")
+  "NaN mm"              => ("nan", "NaN", "mm")
+}
+
+test "the number can be read again with a shift, and the other readers still refuse the unit" {
+  expect parse_shifted(parse_with_unit("700.1 mm").number, 3) == 0.7001
+  expect parse("700.1 mm") fails NotANumber { offset: 5 }
+  expect parse_shifted("700.1 mm", 3) fails NotANumber { offset: 5 }
+}
+
+test "a text that doesn't begin with a number is refused" {
+  for text in [
+    "", "mm", "about 1.3 m", " 1.3 m", "e5", "in", "nanometers", "infinit", "inférieur",
+  ] {
+    expect parse_with_unit(text) fails NotANumber { offset: 0 }
+  }
+
+  for text in ["-m", ". m", "- 1 m", "-info"] {
+    expect parse_with_unit(text) fails NotANumber { offset: 1 }
+  }
+}
+
+test "a mistyped number isn't read as a shorter one with a unit" {
+  separated = ["1,3", "1.2.3", "1..3", "1. 3", "1 000", "1\u{202f}000", "1_000", "1'000", "1·3"]
+  in_parts = ["1/2", "1 1/2", "1½", "1 ½", "5'6\"", "12°30'", "1-2", "1 – 2", "1=3", "1３", "nan1"]
+  powers = ["1e", "1E+", "1e--1", "1e1.5", "1e -5", "1 e5", "1e5e3", "10^3", "10²", "2×10^3"]
+  for number in separated[..] + in_parts + powers + ["2 x 10^3", "0x10"] {
+    for text in [number, "{number} m"] {
+      expect (text, refusal(text)) == (text, plain_refusal(text))
+      expect refusal(text) is not none
+    }
+  }
+
+  expect parse_with_unit("4.5e-m") fails NotANumber { offset: 5 }
+}
+
+fn refusal(text: [u8]) -> Size? {
+  _ = parse_with_unit(text) catch problem { return problem.offset }
+  none
+}
+
+fn plain_refusal(text: [u8]) -> Size? {
+  _ = parse(text) catch problem { return problem.offset }
+  none
+}
+
+const labels: List<Text> = [
+  "m", "°", "°C", "%", "\"", "'", "m2", "м2", "µm", "g/m²", "sq ft", "in.", "/s", "s-1", "l/100 km",
+  "em", "eV", "x", "lx2", "€/m2", "㎡",
+]
+
+test "any value comes back with any label, with or without a space" (value: F64) {
+  number = to_text(value)
+  for label in labels {
+    expect parts("{number} {label}") == (number, number, label)
+    if value.is_finite() { expect parts("{number}{label}") == (number, number, label) }
+  }
+}
+
+test "a unit needn't be UTF-8" { expect parse_with_unit([u8('5'), 0xb0]).unit == [0xb0] }
+
+// Tries each start of the text with `parse`, longest first.
+fn check_against_parse(text: [u8]) {
+  quantity = parse_with_unit(text) catch problem {
+    expect plain_refusal(text) == problem.offset
+    return
+  }
+
+  for size in reverse 0..=text.size {
+    value = parse(text[..size]) catch _ { continue }
+    expect quantity.value.bits() == value.bits()
+    expect (quantity.number, quantity.unit) == (text[..size], text[size..].trim())
+    return
+  }
+
+  panic("the text has no number")
+}
+
+test "every short text is split after its longest number, or refused as by parse" {
+  set_time_limit(120s)
+  pieces = ["7", ".", "e", "-", " ", "m", "inf", "inity"]
+  for size in 0..=5 {
+    for code in 0..pieces.size.pow(size) {
+      text = List.filled_by(size, i => pieces[code / pieces.size.pow(i) % pieces.size]).join("")
+      check_against_parse(text)
+    }
+  }
+}
+
+test "so are any bytes after a number" (value: F64, rest: List<u8>) {
+  check_against_parse(concat([to_text(value), rest]))
+}
