@@ -37,15 +37,24 @@ fn save(folder: Path) {
 fn load(file: Path) {
   for measure in plan.decode(io.read_text(file)).measures {
     text = shortest.to_text(measure.value)
-    Console.print("{measure.name.pad_end(17)} {text.pad_end(20)} {measure.value.bits().hex(16)}")
+    bits = measure.value.bits().hex(16)
+    Console.print("{measure.name.pad_end(17)} {text.pad_end(20)} {bits}{measure.suffix()}")
   }
 }
 
-// Every number has the same places, so aligning them on the right lines up their points.
+// Every number has the same places, so aligning them on the right lines up their points. The
+// units aren't a column, since they follow after just one space.
 fn list(file: Path, places: Places) {
-  rows = plan.decode(io.read_text(file)).measures.map(measure => row_for(measure, places))
-  for line in unicode.format_table(rows, [:left, :right]).lines() { Console.print(line) }
+  measures = plan.decode(io.read_text(file)).measures
+  rows = measures.map(measure => row_for(measure, places))
+  for i, line in unicode.format_table(rows, [:left, :right]).lines() {
+    unit = measures[i].unit
+    if unit.is_empty() { Console.print(line) } else { Console.print("{line} {printable(unit)}") }
+  }
 }
+
+// Replaces control characters, as the table does in a name.
+fn printable(text: Str) -> Text { unicode.format_table([[text]], []).trim_suffix("\n") }
 
 fn row_for(measure: plan.Measure, places: Places) -> List<Text> {
   [measure.name, shortest.to_rounded_text(measure.value, Format { places })]

@@ -1,6 +1,6 @@
 import system { FakeDisk }
 import server/scenarios { CommandResult, run_command, write_file }
-import ./plan { BadLine, Plan }
+import ./plan { BadLine, Measure, Plan }
 
 fn bits_of(kite: Plan) -> List<(Text, u64)> {
   kite.measures.map(measure => (measure.name, measure.value.bits()))
@@ -36,7 +36,7 @@ test "any plan loads as it was saved, apart from a NaN's bits" (kite: Plan) {
   loaded = plan.decode(kite.encode().utf8_lossy()).measures
   expect loaded.size == kite.measures.size
   for i, saved in kite.measures {
-    expect loaded[i].name == saved.name
+    expect (loaded[i].name, loaded[i].unit) == (saved.name, saved.unit)
     if saved.value.is_nan() {
       expect loaded[i].value.is_nan()
     } else {
@@ -45,19 +45,50 @@ test "any plan loads as it was saved, apart from a NaN's bits" (kite: Plan) {
   }
 }
 
-test "with any stray character in it, a value is read whole or refused" {
+// A unit can follow the last digit. Before that, only a letter can start one, as in "1.2m5".
+test "with any stray character in it, a value is read whole, given a unit or refused" {
   for at in 0..=4 {
     for byte in u8(0)..128 {
       if byte == '\n' { continue }
       written = "{"1.25"[..at]}{Char(byte)}{"1.25"[at..]}"
       line = "spar = {written}"
       if written.trim().to_float() is some(value) {
+        expect plan.decode(line).measures == [Measure { name: "spar", value }]
         expect bits_of(plan.decode(line)) == [("spar", value.bits())]
+      } else if starts_a_unit(byte, at) {
+        value = written[..at].to_float() else never
+        expect plan.decode(line).measures == [Measure { name: "spar", value, unit: written[at..] }]
       } else {
         expect plan.decode(line) fails BadLine { number: 1, .. }
       }
     }
   }
+}
+
+fn starts_a_unit(byte: u8, at: Int) -> Bool {
+  if at == 4 { return byte is not 'e' | 'E' | '=' }
+  at > 0 and byte.is_letter() and byte is not 'e' | 'E' | 'x' | 'X'
+}
+
+test "load and list end a measure's line with its unit" with scenarios {
+  scenarios.run(main, autostart: false, () => {
+    write_file("units.kite", "spine = 1.3 m\nwashout = -1.5°\ncells = 2\n")
+    expect run_command("load units.kite").stdout.lines() == [
+      "spine             1.3                  3ff4cccccccccccd m",
+      "washout           -1.5                 bff8000000000000 °",
+      "cells             2                    4000000000000000",
+    ]
+
+    expect run_command("list units.kite 2").stdout.lines() == [
+      "spine     1.30 m",
+      "washout  -1.50 °",
+      "cells     2.00",
+    ]
+
+    write_file("odd.kite", "sail = 7.7  sq ft \r\nlift = inf N\r\ncloth = 42g\r/m²")
+    expect run_command("list odd.kite 1").stdout.lines()
+      == ["sail    7.7 sq ft", "lift    inf N", "cloth  42.0 g\u{fffd}/m²"]
+  })
 }
 
 test "list shows the delta plan with its points in one column" with scenarios {

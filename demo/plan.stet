@@ -1,4 +1,4 @@
-// A kite's plan, and the text that it's saved as: a line such as `spine = 1.3` for each measure.
+// A kite's plan, and the text that it's saved as: a line such as `spine = 1.3 m` for each measure.
 
 import shortest
 
@@ -12,12 +12,26 @@ fn is_name(text: Str) -> Bool {
     and not text.starts_with("\u{feff}")
 }
 
-pub data Measure { name: Name, value: F64 }
+// A unit loads as itself after a number. It has no `=`, or it could swallow a second measure.
+pub type Unit = Text where it.is_empty() or is_unit(it)
+
+fn is_unit(text: Str) -> Bool {
+  line = "0 {text}"
+  quantity = shortest.parse_with_unit(line) catch _ { return false }
+  quantity.unit == text.bytes and not text.has('=') and not text.has('\n')
+}
+
+pub data Measure { name: Name, value: F64, unit: Unit = "" }
 pub data Plan { measures: List<Measure> }
 pub data BadLine { number: Int, reason: Text }
 
 BadLine is Shown {
   fn text(self) -> Text { "line {@number}: {@reason}" }
+}
+
+// What follows the number on the measure's line.
+pub fn Measure.suffix(self) -> Text {
+  if @unit.is_empty() { "" } else { " {@unit}" }
 }
 
 pub fn Plan.encode(self) -> List<u8> {
@@ -26,6 +40,7 @@ pub fn Plan.encode(self) -> List<u8> {
     size = shortest.write(measure.value, edit buffer) catch _ { never }
     file.extend("{measure.name} = ")
     file.extend(buffer[..size])
+    file.extend(measure.suffix())
     file.push('\n')
   }
 
@@ -39,12 +54,15 @@ pub fn decode(file: Str) -> Plan fails BadLine {
     number = index + 1
     (label, rest) = line.cut('=')
     written = (rest else fail BadLine { number, reason: "there's no =" }).trim()
-    value = shortest.parse(written) catch _ {
+    quantity = shortest.parse_with_unit(written) catch _ {
       fail BadLine { number, reason: "{written} isn't a number" }
     }
 
+    unit = Unit.of(quantity.unit.utf8_lossy())
+      else fail BadLine { number, reason: "{written} isn't a number" }
+
     name = Name.of(label.trim()) else fail BadLine { number, reason: "the name isn't valid" }
-    measures.push(Measure { name, value })
+    measures.push(Measure { name, value: quantity.value, unit })
   }
 
   Plan { measures }
