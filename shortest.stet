@@ -12,6 +12,7 @@ import ./src/grammar
 import ./src/layout { TextSize }
 import ./src/measure { is_rounded_text_of }
 import ./src/nearest
+import ./src/quantity
 import ./src/rounding
 import ./src/spelling { is_text_of }
 import ./src/syntax
@@ -185,6 +186,34 @@ pub fn parse_shifted(text: [u8], shift: Shift) -> F64 fails NotANumber {
 // If there's no number, or the rest looks like more of it, as in "1,3 m" or "1½ in", the text is
 // refused just as `parse` refuses it.
 pub fn parse_with_unit(text: [u8]) -> Quantity fails NotANumber {
+  claim terminates
+  claim never panics except ["deep recursion"]
+
+  // The number is the longest that the text starts with, and the unit is the rest.
+  claim if succeeds { quantity.splits_at(text, result.number.size) }
+  claim if succeeds {
+    result.number == text[..result.number.size] and result.unit == text[result.number.size..].trim()
+  }
+
+  // The value is what `parse` gives for that number.
+  claim if succeeds {
+    parse(result.number) returns value and value.bits() == result.value.bits()
+  }
+
+  claim if succeeds and division_is_correct() { grammar.reads_as(result.number, result.value, 0) }
+
+  // Only a text that can't be split is refused, and at the offset that `parse` gives.
+  claim if fails {
+    every size in 0..=text.size { not quantity.splits_at(text, size) }
+  }
+
+  claim if fails problem { grammar.fault(text) == problem.offset }
+
+  // A text that `parse` takes is still read whole.
+  claim if grammar.is_number(text) {
+    succeeds and result.number == text and result.unit.is_empty()
+  }
+
   // A text that can't be split is all left to `parse`, which says where it goes wrong.
   size = units.number_size(text) else text.size
   number = text[..size]

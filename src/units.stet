@@ -1,11 +1,22 @@
 // Finds where a number ends and its unit starts.
 
 import unicode
+import ./grammar
+import ./quantity { is_digit_at, is_letter_at }
 import ./syntax
 
 // Returns the size of the number that a text starts with. It's none if there's no number, or if
 // what follows looks like more of it, since "1,3 m" mustn't be read as 1 with the unit ",3 m".
 pub fn number_size(text: [u8]) -> Size? {
+  claim never allocates
+  claim never panics
+  claim terminates
+  claim if result is some(size) { quantity.splits_at(text, size) }
+  claim if result is none {
+    every size in 0..=text.size { not quantity.splits_at(text, size) }
+  }
+
+  proof quantity.has_one_longest_number(text)
   (_, start) = syntax.scan_sign(text, 0)
   size = try (decimal_end(text, start) else word_end(text, start))
   if has_stray_digit(text[size..].trim()) { none } else { size }
@@ -13,6 +24,13 @@ pub fn number_size(text: [u8]) -> Size? {
 
 // An `e` starts the unit in "2em", but in "2e" or "2e-m" it's an exponent that has lost its digits.
 fn decimal_end(text: [u8], start: Size) -> Size? {
+  proved require start == grammar.after_sign(text, 0)
+  spec size = quantity.decimal_size(text)
+  claim if result is some(found) { found == size }
+  claim (result is not none)
+    == (grammar.has_digits(text)
+      and not (size == grammar.digits_end(text) and quantity.is_broken_exponent(text, size)))
+
   point = skip_digits(text, start)
   has_point = text.get(point) == '.'
   digits_end = if has_point { skip_digits(text, point + 1) } else { point }
@@ -27,6 +45,8 @@ fn decimal_end(text: [u8], start: Size) -> Size? {
 }
 
 fn skip_digits(text: [u8], start: Size) -> Size {
+  claim result == grammar.after_digits(text, start)
+
   var at = start
   while at < text.size and text[at].is_digit() { at += 1 }
 
@@ -35,10 +55,15 @@ fn skip_digits(text: [u8], start: Size) -> Size {
 
 // No letter may touch the word, or "nanometers" would be a NaN.
 fn word_end(text: [u8], start: Size) -> Size? {
+  proved require start == grammar.after_sign(text, 0)
+  claim if result is some(found) { found == quantity.word_size(text) }
+  claim (result is not none)
+    == (quantity.has_word(text) and not is_letter_at(text, quantity.word_size(text)))
+
   rest = text[start..]
   size = if starts_with_word(rest, "infinity") { 8 } else { 3 }
   if not (starts_with_word(rest, "inf") or starts_with_word(rest, "nan")) { return none }
-  if kind_at(rest, size) is :letter { none } else { start + size }
+  if kind_at(text, start + size) is :letter { none } else { start + size }
 }
 
 fn starts_with_word(text: [u8], word: [u8]) -> Bool {
@@ -49,6 +74,8 @@ fn starts_with_word(text: [u8], word: [u8]) -> Bool {
 // since it can join two parts of a number, as in "1 e5" or "2x10^3". Nor does the 1 of "1/min" as a
 // digit.
 fn has_stray_digit(unit: [u8]) -> Bool {
+  claim result == not quantity.is_label(unit)
+
   start = if unit.starts_with("1/") and kind_at(unit, 2) is :letter { 2 } else { 0 }
   for at in start..unit.size {
     match kind_at(unit, at) {
@@ -66,11 +93,14 @@ type Kind = digit | letter | other
 // Goes by Unicode, so that "½" is a digit and "м" a letter. A byte that starts no character is
 // neither.
 fn kind_at(text: [u8], at: Int) -> Kind {
+  claim (result is :letter) == is_letter_at(text, at)
+  claim (result is :digit) == is_digit_at(text, at)
+
   (char, _) = text.decode_char(at) else return :other
-  if unicode.is_letter(char) { return :letter }
-  if unicode.category(char) is :decimal_number | :letter_number | :other_number {
-    :digit
-  } else {
-    :other
+  match unicode.category(char) {
+    :decimal_number | :letter_number | :other_number => :digit
+    :uppercase_letter | :lowercase_letter | :titlecase_letter | :modifier_letter | :other_letter =>
+      :letter
+    else => :other
   }
 }

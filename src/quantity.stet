@@ -1,0 +1,58 @@
+// Where a text divides into a number and a unit. This module is only for claims, and it uses none
+// of the package's code.
+
+part proofs/quantity
+
+import unicode
+import ./grammar { after_digits, after_sign, byte_at, digits_end, is_decimal, is_number }
+
+// Whether the number is the text's first `size` bytes, and the rest can be its unit.
+pub spec fn splits_at(text: [u8], size: Int) -> Bool {
+  is_longest_number(text, size) and ends_cleanly(text, size) and is_label(text[size..].trim())
+}
+
+pub spec fn is_longest_number(text: [u8], size: Int) -> Bool {
+  0 <= size <= text.size
+    and is_number(text[..size])
+    and every longer in size + 1..=text.size { not is_number(text[..longer]) }
+}
+
+// A decimal isn't followed by a broken exponent, nor a word by a letter.
+pub spec fn ends_cleanly(text: [u8], size: Int) -> Bool {
+  require 0 <= size <= text.size
+
+  if not is_decimal(text[..size]) { return not is_letter_at(text, size) }
+  not (size == digits_end(text) and is_broken_exponent(text, size))
+}
+
+pub spec fn is_broken_exponent(text: [u8], at: Int) -> Bool {
+  next = byte_at(text, at + 1)
+  byte_at(text, at) is 'e' | 'E' and (at + 1 == text.size or next is '+' | '-' or next.is_space())
+}
+
+// Each digit comes after a letter other than e or x, apart from the 1 in the likes of "1/min".
+pub spec fn is_label(unit: [u8]) -> Bool {
+  every at in 0..unit.size {
+    if is_digit_at(unit, at) and not (at == 0 and is_reciprocal(unit)) {
+      any before in 0..at {
+        is_letter_at(unit, before) and unit[before] is not 'e' | 'E' | 'x' | 'X'
+      }
+    }
+  }
+}
+
+pub spec fn is_reciprocal(unit: [u8]) -> Bool {
+  byte_at(unit, 0) == '1' and byte_at(unit, 1) == '/' and is_letter_at(unit, 2)
+}
+
+// These are about the character that starts at an offset, if one does.
+pub spec fn is_letter_at(text: [u8], at: Int) -> Bool {
+  text.decode_char(at) is some((char, _))
+    and unicode.category(char) is :uppercase_letter | :lowercase_letter | :titlecase_letter
+      | :modifier_letter | :other_letter
+}
+
+pub spec fn is_digit_at(text: [u8], at: Int) -> Bool {
+  text.decode_char(at) is some((char, _))
+    and unicode.category(char) is :decimal_number | :letter_number | :other_number
+}
