@@ -214,6 +214,13 @@ pub fn parse_with_unit(text: [u8]) -> Quantity fails NotANumber {
     succeeds and result.number == text and result.unit.is_empty()
   }
 
+  // No digits are lost behind a decimal comma, a second point or a fraction's bar.
+  claim if succeeds and result.unit.size >= 2 and result.unit[0] is ',' | '.' | '/' {
+    not result.unit[1].is_digit()
+  } by {
+    quantity.has_no_digit_behind_a_separator(result.unit)
+  }
+
   // A text that can't be split is all left to `parse`, which says where it goes wrong.
   size = units.number_size(text) else text.size
   number = text[..size]
@@ -248,6 +255,21 @@ pub proof fn rounded_reads_back(value: F64, format: Format, text: [u8]) {
     grammar.has_one_reading(text, format.shift, read.bits(), expected)
   }
 }
+
+// A saved value also comes back with a space and a unit after it, and so does the unit.
+pub proof fn reads_back_with_unit(value: F64, number: [u8], unit: [u8], text: [u8]) {
+  require is_text_of(number, value.bits()), is_unit(unit)
+  require text == number + [' '] + unit, text.size <= Size.max_items()
+  claim parse_with_unit(text) succeeds
+  claim parse_with_unit(text).number == number, parse_with_unit(text).unit == unit
+  claim if division_is_correct() { identical(parse_with_unit(text).value, value) }
+
+  reads_back(value, number)
+  quantity.splits_at_the_space(text, number.size)
+}
+
+// Whether these bytes have no spaces around them, and don't look like more of a number.
+pub spec fn is_unit(unit: [u8]) -> Bool { unit == unit.trim() and quantity.is_label(unit) }
 
 // Whether the format's places hold all of the digits of a finite value's measure.
 pub spec fn holds_all_digits(value: F64, format: Format) -> Bool {

@@ -69,6 +69,19 @@ fn save_rounded(value: F64, format: shortest.Format, edit page: [u8]) -> Size {
   shortest.write_rounded(value, format, edit page)
 }
 
+fn reload_with_unit(value: F64, unit: [u8]) -> F64 {
+  claim terminates
+  claim if shortest.is_unit(unit) { succeeds }
+  claim if succeeds and shortest.is_unit(unit) and shortest.division_is_correct() {
+    identical(result, value)
+  }
+
+  number = shortest.to_text(value)
+  text = number.bytes + [' '] + unit
+  proof if shortest.is_unit(unit) { shortest.reads_back_with_unit(value, number, unit, text) }
+  shortest.parse_with_unit(text).value
+}
+
 fn main() {
   var page = [u8(0); 24]
   size = save(reload(reload_from_buffer(1.3)), edit page)
@@ -77,6 +90,7 @@ fn main() {
   format = shortest.Format { places: 1, shift: 3, direction: :up }
   rounded_size = save_rounded(reload_rounded(0.7001, format), format, edit page)
   Console.print(page[..rounded_size].utf8_lossy())
+  Console.print(shortest.to_text(reload_with_unit(1.3, "m")))
 }
 END
 

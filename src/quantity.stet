@@ -45,14 +45,26 @@ pub spec fn is_reciprocal(unit: [u8]) -> Bool {
   byte_at(unit, 0) == '1' and byte_at(unit, 1) == '/' and is_letter_at(unit, 2)
 }
 
-// These are about the character that starts at an offset, if one does.
+// The character that starts at an offset, if one does. No real text is over the limit.
+spec fn char_at(text: [u8], at: Int) -> Char? {
+  if text.size <= Size.max_items() and text.decode_char(at) is some((char, _)) {
+    char
+  } else {
+    none
+  }
+}
+
 pub spec fn is_letter_at(text: [u8], at: Int) -> Bool {
-  text.decode_char(at) is some((char, _))
+  char_at(text, at) is some(char)
     and unicode.category(char) is :uppercase_letter | :lowercase_letter | :titlecase_letter
       | :modifier_letter | :other_letter
 }
 
 pub spec fn is_digit_at(text: [u8], at: Int) -> Bool {
-  text.decode_char(at) is some((char, _))
+  char_at(text, at) is some(char)
     and unicode.category(char) is :decimal_number | :letter_number | :other_number
 }
+
+// A check of these definitions on known texts.
+claim splits_at("1.3 m", 3), splits_at("2em", 1), not splits_at("2e3m", 1), not splits_at("2e-m", 1)
+claim is_label("m2"), is_label("1/s"), not is_label("1/2"), not is_label("x10"), not is_label("½")

@@ -77,3 +77,26 @@ pub proof fn has_one_longest_number(text: [u8]) {
     cut_word(text, longest)
   }
 }
+
+pub proof fn splits_at_the_space(text: [u8], size: Int) {
+  require 0 <= size < text.size <= Size.max_items(), is_number(text[..size]), text[size] == ' '
+  claim is_longest_number(text, size), ends_cleanly(text, size)
+  claim text[size..].trim() == text[size + 1..].trim()
+
+  prove char_at(text, size) == ' '
+  prove every longer in size + 1..=text.size { not is_number(text[..longer]) } by {
+    if is_decimal(text[..longer]) { grammar.has_no_other_bytes(text[..longer]) }
+  }
+}
+
+pub proof fn has_no_digit_behind_a_separator(unit: [u8]) {
+  require unit.size <= Size.max_items(), is_label(unit)
+  claim if unit.size >= 2 and unit[0] is ',' | '.' | '/' { not unit[1].is_digit() }
+
+  if unit.size >= 2 and unit[0] is ',' | '.' | '/' and unit[1].is_digit() {
+    prove char_at(unit, 0) is some(first) and Int(first) == unit[0]
+    prove char_at(unit, 1) is some(second) and Int(second) == unit[1]
+    prove not is_letter_at(unit, 0) by { cases unit[0] - 44 }
+    prove is_digit_at(unit, 1) by { cases unit[1] - 48 }
+  }
+}
