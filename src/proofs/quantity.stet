@@ -24,10 +24,8 @@ proof fn cut_decimal(text: [u8], size: Int) {
 
   start = after_sign(text, 0)
   point = grammar.point(text)
-  first = after_sign(text, digits_end(text) + 1)
   if start <= size { digits_stop_at_the_cut(text, size, start) }
   if point < size { digits_stop_at_the_cut(text, size, point + 1) }
-  if first <= size { digits_stop_at_the_cut(text, size, first) }
 }
 
 spec fn starts_with_word(text: [u8], word: [u8]) -> Bool {
@@ -44,14 +42,6 @@ pub spec fn word_size(text: [u8]) -> Int {
   after_sign(text, 0) + if starts_with_word(text, "infinity") { 8 } else { 3 }
 }
 
-proof fn cut_word(text: [u8], size: Int) {
-  require 0 <= size <= text.size
-
-  spec is_word = grammar.is_infinity(text[..size]) or grammar.is_nan(text[..size])
-  claim if is_word { has_word(text) and size <= word_size(text) }
-  claim if has_word(text) and size == word_size(text) { is_word }
-}
-
 pub proof fn has_one_longest_number(text: [u8]) {
   spec longest = if grammar.has_digits(text) { decimal_size(text) } else { word_size(text) }
   spec has_number = grammar.has_digits(text) or has_word(text)
@@ -64,17 +54,10 @@ pub proof fn has_one_longest_number(text: [u8]) {
     if is_longest_number(text, size) { has_number and size == longest }
   }
 
-  prove not (grammar.has_digits(text) and has_word(text))
   prove every size in 0..=text.size {
     if is_number(text[..size]) { has_number and size <= longest }
   } by {
     cut_decimal(text, size)
-    cut_word(text, size)
-  }
-
-  if has_number {
-    cut_decimal(text, longest)
-    cut_word(text, longest)
   }
 }
 
@@ -83,6 +66,7 @@ pub proof fn splits_at_the_space(text: [u8], size: Int) {
   claim is_longest_number(text, size), ends_cleanly(text, size)
   claim text[size..].trim() == text[size + 1..].trim()
 
+  // A space isn't a letter, and no number has one. An importer's proof needs these steps.
   prove char_at(text, size) == ' '
   prove every longer in size + 1..=text.size { not is_number(text[..longer]) } by {
     if is_decimal(text[..longer]) { grammar.has_no_other_bytes(text[..longer]) }
@@ -94,9 +78,6 @@ pub proof fn has_no_digit_behind_a_separator(unit: [u8]) {
   claim if unit.size >= 2 and unit[0] is ',' | '.' | '/' { not unit[1].is_digit() }
 
   if unit.size >= 2 and unit[0] is ',' | '.' | '/' and unit[1].is_digit() {
-    prove char_at(unit, 0) is some(first) and Int(first) == unit[0]
-    prove char_at(unit, 1) is some(second) and Int(second) == unit[1]
-    prove not is_letter_at(unit, 0) by { cases unit[0] - 44 }
-    prove is_digit_at(unit, 1) by { cases unit[1] - 48 }
+    prove is_digit_at(unit, 1)
   }
 }
