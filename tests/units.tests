@@ -66,6 +66,18 @@ test "a mistyped number isn't read as a shorter one with a unit" {
   expect parse_with_unit("4.5e-m") fails NotANumber { offset: 5 }
 }
 
+test "a no-break, thin or wide space counts as an ordinary one" {
+  for text in ["700.1\u{a0}mm", "700.1\u{202f}mm", "700.1\u{2009} mm", "700.1 mm\u{a0}"] {
+    expect parts(text) == ("700.1", "700.1", "mm")
+  }
+
+  expect parts("0.715\u{a0}m2") == ("0.715", "0.715", "m2")
+  expect parts("120\u{3000}") == ("120", "120", "")
+  expect refusal("1\u{202f}000 mm") == 1
+  expect refusal("4.5e\u{a0}m") == 4
+  expect refusal("\u{a0}1.3 m") == 0
+}
+
 fn refusal(text: [u8]) -> Size? {
   _ = parse_with_unit(text) catch problem { return problem.offset }
   none
