@@ -192,7 +192,15 @@ pub fn parse_with_unit(text: [u8]) -> Quantity fails NotANumber {
   // The number is the longest that the text starts with, and the unit is the rest.
   claim if succeeds { quantity.splits_at(text, result.number.size) }
   claim if succeeds {
-    result.number == text[..result.number.size] and result.unit == text[result.number.size..].trim()
+    result.number == text[..result.number.size]
+      and result.unit == quantity.trim(text[result.number.size..])
+  }
+
+  // No space of any kind is left at either end of the unit, where it would hide a unit that's known.
+  claim if succeeds {
+    every size in 0..=result.unit.size {
+      not quantity.is_space(result.unit[..size]) and not quantity.is_space(result.unit[size..])
+    }
   }
 
   // The value is what `parse` gives for that number.
@@ -269,7 +277,9 @@ pub proof fn reads_back_with_unit(value: F64, number: [u8], unit: [u8], text: [u
 }
 
 // Whether these bytes have no spaces around them, and don't look like more of a number.
-pub spec fn is_unit(unit: [u8]) -> Bool { unit == unit.trim() and quantity.is_label(unit) }
+pub spec fn is_unit(unit: [u8]) -> Bool {
+  unit == quantity.trim(unit) and quantity.is_label(unit)
+}
 
 // Whether the format's places hold all of the digits of a finite value's measure.
 pub spec fn holds_all_digits(value: F64, format: Format) -> Bool {

@@ -8,7 +8,7 @@ import ./grammar { after_digits, after_sign, byte_at, digits_end, is_decimal, is
 
 // Whether the number is the text's first `size` bytes, and the rest can be its unit.
 pub spec fn splits_at(text: [u8], size: Int) -> Bool {
-  is_longest_number(text, size) and ends_cleanly(text, size) and is_label(text[size..].trim())
+  is_longest_number(text, size) and ends_cleanly(text, size) and is_label(trim(text[size..]))
 }
 
 pub spec fn is_longest_number(text: [u8], size: Int) -> Bool {
@@ -26,8 +26,30 @@ pub spec fn ends_cleanly(text: [u8], size: Int) -> Bool {
 }
 
 pub spec fn is_broken_exponent(text: [u8], at: Int) -> Bool {
-  next = byte_at(text, at + 1)
-  byte_at(text, at) is 'e' | 'E' and (at + 1 == text.size or next is '+' | '-' or next.is_space())
+  byte_at(text, at) is 'e' | 'E'
+    and (at + 1 == text.size or byte_at(text, at + 1) is '+' | '-' or is_space_at(text, at + 1))
+}
+
+// A text without the spaces around it.
+pub spec fn trim(text: [u8]) -> [u8] {
+  rest = trim_start(text)
+  rest[..last_spaces(rest, 0)]
+}
+
+pub spec fn trim_start(text: [u8]) -> [u8] {
+  decreases text.size
+  claim result.size <= text.size, result == text[text.size - result.size..]
+
+  if is_space_at(text, 0) { trim_start(text[utf8_width(text[0])..]) } else { text }
+}
+
+// The first offset, from this one on, that has only spaces after it.
+pub spec fn last_spaces(text: [u8], at: Int) -> Int {
+  require 0 <= at <= text.size
+  decreases text.size - at
+  claim at <= result <= text.size
+
+  if trim_start(text[at..]).is_empty() { at } else { last_spaces(text, at + 1) }
 }
 
 // Each digit comes after a letter other than e or x, apart from the 1 in the likes of "1/min".
@@ -65,6 +87,17 @@ pub spec fn is_digit_at(text: [u8], at: Int) -> Bool {
     and unicode.category(char) is :decimal_number | :letter_number | :other_number
 }
 
+pub spec fn is_space_at(text: [u8], at: Int) -> Bool {
+  char_at(text, at) is some(char)
+    and (unicode.category(char) is :space_separator or char is '\t' | '\n' | '\r' | '\u{c}')
+}
+
+// Whether these bytes are just one space, of any kind.
+pub spec fn is_space(bytes: [u8]) -> Bool {
+  is_space_at(bytes, 0) and bytes.size == utf8_width(bytes[0])
+}
+
 // A check of these definitions on known texts.
 claim splits_at("1.3 m", 3), splits_at("2em", 1), not splits_at("2e3m", 1), not splits_at("2e-m", 1)
 claim is_label("m2"), is_label("1/s"), not is_label("1/2"), not is_label("x10"), not is_label("½")
+claim trim("\u{a0}\tsq ft \u{3000}") == "sq ft".bytes, trim("\u{202f}").is_empty()

@@ -101,7 +101,64 @@ test "any value comes back with any label, with or without a space" (value: F64)
   }
 }
 
+// Unicode's space separators, and then the control characters that count as spaces.
+const spaces: List<Text> = [
+  " ",
+  "\u{a0}",
+  "\u{1680}",
+  "\u{2000}",
+  "\u{2001}",
+  "\u{2002}",
+  "\u{2003}",
+  "\u{2004}",
+  "\u{2005}",
+  "\u{2006}",
+  "\u{2007}",
+  "\u{2008}",
+  "\u{2009}",
+  "\u{200a}",
+  "\u{202f}",
+  "\u{205f}",
+  "\u{3000}",
+  "\t",
+  "\n",
+  "\r",
+  "\u{c}",
+]
+
+fn run_of_spaces(picks: [u8]) -> Text { picks.map(pick => spaces[pick % spaces.size]).join("") }
+
+test "so it does with any spaces" (value: F64, first: u8, before: List<u8>, after: List<u8>) {
+  number = to_text(value)
+  for label in labels {
+    text = "{number}{run_of_spaces([first])}{run_of_spaces(before)}{label}{run_of_spaces(after)}"
+    expect parts(text) == (number, number, label)
+  }
+}
+
+test "each kind of space is read or refused just as an ordinary one is" {
+  for space in spaces {
+    for text in [
+      "1 m", "1m ", "1 ", "inf m", "60 1/s", " 1", "1 000", "1 e5", "1e m", "1e ", "- 1",
+    ] {
+      other = text.replace(" ", space)
+      expect (other, refusal(other)) == (other, refusal(text))
+      if refusal(text) is none { expect parts(other) == parts(text) }
+    }
+  }
+}
+
 test "a unit needn't be UTF-8" { expect parse_with_unit([u8('5'), 0xb0]).unit == [0xb0] }
+
+fn without_spaces(text: [u8]) -> [u8] {
+  for space in spaces {
+    if (text.strip_prefix(space) else text.strip_suffix(space)) is some(rest) {
+      return without_spaces(rest)
+    }
+  }
+
+  text
+}
 
 // Tries each start of the text with `parse`, longest first.
 fn check_against_parse(text: [u8]) {
@@ -113,7 +170,7 @@ fn check_against_parse(text: [u8]) {
   for size in reverse 0..=text.size {
     value = parse(text[..size]) catch _ { continue }
     expect quantity.value.bits() == value.bits()
-    expect (quantity.number, quantity.unit) == (text[..size], text[size..].trim())
+    expect (quantity.number, quantity.unit) == (text[..size], without_spaces(text[size..]))
     return
   }
 
@@ -122,7 +179,7 @@ fn check_against_parse(text: [u8]) {
 
 test "every short text is split after its longest number, or refused as by parse" {
   set_time_limit(120s)
-  pieces = ["7", ".", "e", "-", " ", "m", "inf", "inity"]
+  pieces = ["7", ".", "e", "-", " ", "\u{a0}", "m", "inf", "inity"]
   for size in 0..=5 {
     for code in 0..pieces.size.pow(size) {
       text = List.filled_by(size, i => pieces[code / pieces.size.pow(i) % pieces.size]).join("")

@@ -64,7 +64,7 @@ pub proof fn has_one_longest_number(text: [u8]) {
 pub proof fn splits_at_the_space(text: [u8], size: Int) {
   require 0 <= size < text.size <= Size.max_items(), is_number(text[..size]), text[size] == ' '
   claim is_longest_number(text, size), ends_cleanly(text, size)
-  claim text[size..].trim() == text[size + 1..].trim()
+  claim trim(text[size..]) == trim(text[size + 1..])
 
   // A space isn't a letter, and no number has one. An importer's proof needs these steps.
   prove char_at(text, size) == ' '
