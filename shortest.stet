@@ -181,7 +181,7 @@ pub fn parse_shifted(text: [u8], shift: Shift) -> F64 fails NotANumber {
 }
 
 // Reads a number as `parse` does, and then any unit, as in "1.3 m" or "-1.5°". The unit is the rest
-// of the text, without the spaces around it, and nothing is converted.
+// of the text, without the spaces of any kind around it, and nothing is converted.
 //
 // If there's no number, or the rest looks like more of it, as in "1,3 m" or "1½ in", the text is
 // refused just as `parse` refuses it.
@@ -196,11 +196,14 @@ pub fn parse_with_unit(text: [u8]) -> Quantity fails NotANumber {
       and result.unit == quantity.trim(text[result.number.size..])
   }
 
-  // No space of any kind is left at either end of the unit, where it would hide a unit that's known.
+  // No space of any kind is left at either end of the unit, where it would hide a unit that's
+  // known.
   claim if succeeds {
     every size in 0..=result.unit.size {
       not quantity.is_space(result.unit[..size]) and not quantity.is_space(result.unit[size..])
     }
+  } by {
+    quantity.leaves_no_space(text[result.number.size..])
   }
 
   // The value is what `parse` gives for that number.
@@ -232,7 +235,7 @@ pub fn parse_with_unit(text: [u8]) -> Quantity fails NotANumber {
   // A text that can't be split is all left to `parse`, which says where it goes wrong.
   size = units.number_size(text) else text.size
   number = text[..size]
-  Quantity { value: parse(number), number, unit: text[size..].trim() }
+  Quantity { value: parse(number), number, unit: units.trim(text[size..]) }
 }
 
 // What's saved comes back bit for bit. A NaN comes back as a NaN, and those all count as identical.
@@ -264,22 +267,25 @@ pub proof fn rounded_reads_back(value: F64, format: Format, text: [u8]) {
   }
 }
 
-// A saved value also comes back with a space and a unit after it, and so does the unit.
+// A saved value also comes back with a space of any kind and a unit after it, and so does the unit.
 pub proof fn reads_back_with_unit(value: F64, number: [u8], unit: [u8], text: [u8]) {
-  require is_text_of(number, value.bits()), is_unit(unit)
-  require text == number + [' '] + unit, text.size <= Size.max_items()
+  require number.size + unit.size <= text.size
+
+  spec space = text[number.size..text.size - unit.size]
+
+  require is_text_of(number, value.bits()), quantity.is_space(space), is_unit(unit)
+  require text == number + space + unit, text.size <= Size.max_items()
+
   claim parse_with_unit(text) succeeds
   claim parse_with_unit(text).number == number, parse_with_unit(text).unit == unit
   claim if division_is_correct() { identical(parse_with_unit(text).value, value) }
 
   reads_back(value, number)
-  quantity.splits_at_the_space(text, number.size)
+  quantity.splits_at_the_space(text, number.size, space)
 }
 
 // Whether these bytes have no spaces around them, and don't look like more of a number.
-pub spec fn is_unit(unit: [u8]) -> Bool {
-  unit == quantity.trim(unit) and quantity.is_label(unit)
-}
+pub spec fn is_unit(unit: [u8]) -> Bool { unit == quantity.trim(unit) and quantity.is_label(unit) }
 
 // Whether the format's places hold all of the digits of a finite value's measure.
 pub spec fn holds_all_digits(value: F64, format: Format) -> Bool {

@@ -19,7 +19,39 @@ pub fn number_size(text: [u8]) -> Size? {
   proof quantity.has_one_longest_number(text)
   (_, start) = syntax.scan_sign(text, 0)
   size = try (decimal_end(text, start) else word_end(text, start))
-  if has_stray_digit(text[size..].trim()) { none } else { size }
+  if has_stray_digit(trim(text[size..])) { none } else { size }
+}
+
+// Like std's `trim`, but also drops no-break, thin and other spaces that aren't ASCII.
+pub fn trim(text: [u8]) -> [u8] {
+  claim result == quantity.trim(text)
+
+  rest = trim_start(text)
+  var end = 0
+  loop {
+    invariant 0 <= end <= rest.size
+    invariant quantity.last_spaces(rest, 0) == quantity.last_spaces(rest, end)
+    decreases rest.size - end
+
+    after = trim_start(rest[end..])
+    if after.is_empty() { return rest[..end] }
+    proof quantity.passes_inner_spaces(rest, end)
+    end = rest.size - after.size + 1
+  }
+}
+
+fn trim_start(text: [u8]) -> [u8] {
+  claim result == quantity.trim_start(text)
+
+  var rest = text
+  while space_size(rest, 0) is some(size) {
+    invariant quantity.trim_start(rest) == quantity.trim_start(text)
+    decreases rest.size
+
+    rest = rest[size..]
+  }
+
+  rest
 }
 
 // An `e` starts the unit in "2em", but in "2e" or "2e-m" it's an exponent that has lost its digits.
@@ -41,7 +73,8 @@ fn decimal_end(text: [u8], start: Size) -> Size? {
   end = skip_digits(text, first)
   if end > first { return end }
   has_sign = first > digits_end + 1
-  if has_sign or first == text.size or text[first].is_space() { none } else { digits_end }
+  is_broken = has_sign or first == text.size or space_size(text, first) is not none
+  if is_broken { none } else { digits_end }
 }
 
 fn skip_digits(text: [u8], start: Size) -> Size {
@@ -103,4 +136,13 @@ fn kind_at(text: [u8], at: Int) -> Kind {
       :letter
     else => :other
   }
+}
+
+// Returns the size of the space that starts at an offset, if one does.
+fn space_size(text: [u8], at: Int) -> Size? {
+  claim (result is not none) == quantity.is_space_at(text, at)
+  claim if result is some(size) { size == utf8_width(text[at]) and at + size <= text.size }
+
+  (char, size) = try text.decode_char(at)
+  if text[at].is_space() or unicode.category(char) is :space_separator { size } else { none }
 }

@@ -61,16 +61,99 @@ pub proof fn has_one_longest_number(text: [u8]) {
   }
 }
 
-pub proof fn splits_at_the_space(text: [u8], size: Int) {
-  require 0 <= size < text.size <= Size.max_items(), is_number(text[..size]), text[size] == ' '
+pub proof fn splits_at_the_space(text: [u8], size: Int, space: [u8]) {
+  require 0 <= size, size + space.size <= text.size <= Size.max_items(), is_number(text[..size])
+  require is_space(space), text[size..size + space.size] == space
   claim is_longest_number(text, size), ends_cleanly(text, size)
-  claim trim(text[size..]) == trim(text[size + 1..])
+  claim is_space_at(text, size), trim(text[size..]) == trim(text[size + space.size..])
 
   // A space isn't a letter, and no number has one. An importer's proof needs these steps.
-  prove char_at(text, size) == ' '
+  has_the_same_char(text, size, size + space.size, 0)
+  has_the_same_char(text, size, text.size, 0)
+  starts_a_space(text, size)
   prove every longer in size + 1..=text.size { not is_number(text[..longer]) } by {
     if is_decimal(text[..longer]) { grammar.has_no_other_bytes(text[..longer]) }
   }
+}
+
+proof fn starts_a_space(text: [u8], at: Int) {
+  require 0 <= at < text.size, is_space_at(text, at)
+  claim text[at].is_space() or text[at] >= 128, not is_letter_at(text, at)
+
+  if text[at] < 128 {
+    prove char_at(text, at) == Char(text[at])
+    ascii_space(text[at])
+  }
+}
+
+proof fn ascii_space(byte: u8) {
+  require byte < 128
+  claim (unicode.category(Char(byte)) is :space_separator) == (byte == ' ')
+  claim if byte.is_space() { unicode.category(Char(byte)) is :space_separator | :control }
+}
+
+// A character of a slice is also one of the whole text, and the other way round if it fits.
+proof fn has_the_same_char(text: [u8], start: Int, end: Int, at: Int) {
+  require 0 <= start, 0 <= at, start + at < end <= text.size <= Size.max_items()
+  claim if start + at + utf8_width(text[start + at]) <= end {
+    char_at(text[start..end], at) == char_at(text, start + at)
+  } else {
+    char_at(text[start..end], at) is none
+  }
+}
+
+// If more than spaces follow an offset, the last spaces start after the first byte of that.
+pub proof fn passes_inner_spaces(text: [u8], at: Int) {
+  require 0 <= at <= text.size, not trim_start(text[at..]).is_empty()
+  decreases text.size - at
+  claim last_spaces(text, at) == last_spaces(text, text.size - trim_start(text[at..]).size + 1)
+
+  if is_space_at(text[at..], 0) {
+    width = utf8_width(text[at])
+    prove every inside in at + 1..at + width {
+      last_spaces(text, inside) == last_spaces(text, inside + 1)
+    } by {
+      prove not is_space_at(text[inside..], 0)
+    }
+
+    prove last_spaces(text, at) == last_spaces(text, at + width)
+    passes_inner_spaces(text, at + width)
+  }
+}
+
+pub proof fn leaves_no_space(text: [u8]) {
+  require text.size <= Size.max_items()
+
+  spec unit = trim(text)
+  claim every size in 0..=unit.size { not is_space(unit[..size]) and not is_space(unit[size..]) }
+
+  rest = trim_start(text)
+  starts_with_no_space(text)
+  prove every size in 0..=unit.size { not is_space(unit[..size]) } by {
+    if size > 0 { has_the_same_char(rest, 0, size, 0) }
+  }
+
+  prove every size in 0..unit.size { not is_space(unit[size..]) } by {
+    are_the_last_spaces(rest, 0, size)
+    has_the_same_char(rest, size, unit.size, 0)
+    has_the_same_char(rest, size, rest.size, 0)
+  }
+}
+
+proof fn starts_with_no_space(text: [u8]) {
+  decreases text.size
+  claim not is_space_at(trim_start(text), 0)
+
+  if is_space_at(text, 0) { starts_with_no_space(text[utf8_width(text[0])..]) }
+}
+
+proof fn are_the_last_spaces(text: [u8], start: Int, at: Int) {
+  require 0 <= start <= text.size, 0 <= at <= text.size
+  decreases text.size - start
+  claim trim_start(text[last_spaces(text, start)..]).is_empty()
+  claim if start <= at < last_spaces(text, start) { not trim_start(text[at..]).is_empty() }
+
+  if start < text.size { are_the_last_spaces(text, start + 1, at) }
 }
 
 pub proof fn has_no_digit_behind_a_separator(unit: [u8]) {
