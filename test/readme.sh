@@ -18,6 +18,14 @@ test "the example gives meters for m, mm or no unit" {
 test "the example fails for another unit" {
   for text in ["70.01 cm", "700.1 MM", "700.1 mm # spine"] { expect meters(text) fails }
 }
+
+test "the example never guesses what a unit means" (start: Text, end: Text) {
+  for text in ["2 {start}", "2 {start}m{end}", "2 mm{end}"] {
+    length = meters(text) catch _ { continue }
+    unit = shortest.parse_with_unit(text).unit.utf8_lossy()
+    expect (unit, length) == ("mm", 0.002) or unit is "m" | "" and length == 2.0
+  }
+}
 END
 
 stet test "$example" --only "the example"
