@@ -9,6 +9,9 @@ fn parts(text: Str) -> (Text, Text, Text) {
 test parts {
   "1.3 m"               => ("1.3", "1.3", "m")
   "1.3m"                => ("1.3", "1.3", "m")
+  "1.3m "               => ("1.3", "1.3", "m")
+  "42g/m²"              => ("42", "42", "g/m²")
+  "6 l/100 km"          => ("6", "6", "l/100 km")
   "1.3   m  "           => ("1.3", "1.3", "m")
   "1.3\tm\r\n"          => ("1.3", "1.3", "m")
   "-1.5°"               => ("-1.5", "-1.5", "°")
@@ -76,6 +79,25 @@ test "a no-break, thin or wide space counts as an ordinary one" {
   expect refusal("1\u{202f}000 mm") == 1
   expect refusal("4.5e\u{a0}m") == 4
   expect refusal("\u{a0}1.3 m") == 0
+}
+
+test "a unit that touches its number is one word, with none of the digits 0 to 9" {
+  for text in ["1O0 mm", "1m30", "1\u{2bc}000 mm"] { expect refusal(text) == 1 }
+  for text in ["12O mm", "12\u{ba}30'"] { expect refusal(text) == 2 }
+  for text in ["4.5w-5 m", "1.5D+03", "7.7sq ft", "7.7sq\u{a0}ft"] { expect refusal(text) == 3 }
+  expect refusal("0.715m2") == 5
+  expect refusal("inf% m") == 0
+}
+
+test "a slip that looks like a unit is still read as one" {
+  expect parts("12Omm") == ("12", "12", "Omm")
+  expect parts("5 ft 6 in") == ("5", "5", "ft 6 in")
+  expect parts("1 O00 mm") == ("1", "1", "O00 mm")
+}
+
+test "a label that looks like more of the number is refused" {
+  expect refusal("5 /100km") == 1
+  expect refusal("3 €/10 m") == 1
 }
 
 fn refusal(text: [u8]) -> Size? {
