@@ -232,6 +232,11 @@ pub fn parse_with_unit(text: [u8]) -> Quantity fails NotANumber {
     quantity.has_no_digit_behind_a_separator(result.unit)
   }
 
+  // Nor behind anything else that's typed into the number. Only a space can end it before a digit.
+  claim if succeeds and not quantity.is_space_at(text, result.number.size) {
+    every at in result.number.size..text.size { not text[at].is_digit() }
+  }
+
   // A text that can't be split is all left to `parse`, which says where it goes wrong.
   size = units.number_size(text) else text.size
   number = text[..size]

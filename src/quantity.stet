@@ -8,7 +8,10 @@ import ./grammar { after_digits, after_sign, byte_at, digits_end, is_decimal, is
 
 // Whether the number is the text's first `size` bytes, and the rest can be its unit.
 pub spec fn splits_at(text: [u8], size: Int) -> Bool {
-  is_longest_number(text, size) and ends_cleanly(text, size) and is_label(trim(text[size..]))
+  is_longest_number(text, size)
+    and ends_cleanly(text, size)
+    and is_label(trim(text[size..]))
+    and (is_space_at(text, size) or may_touch(trim(text[size..])))
 }
 
 pub spec fn is_longest_number(text: [u8], size: Int) -> Bool {
@@ -63,6 +66,11 @@ pub spec fn is_label(unit: [u8]) -> Bool {
   }
 }
 
+// A unit needs no space before it if it's one word, with none of the digits 0 to 9.
+pub spec fn may_touch(unit: [u8]) -> Bool {
+  every at in 0..unit.size { not is_space_at(unit, at) and not grammar.is_digit(unit[at]) }
+}
+
 pub spec fn is_reciprocal(unit: [u8]) -> Bool {
   byte_at(unit, 0) == '1' and byte_at(unit, 1) == '/' and is_letter_at(unit, 2)
 }
@@ -101,3 +109,4 @@ pub spec fn is_space(bytes: [u8]) -> Bool {
 claim splits_at("1.3 m", 3), splits_at("2em", 1), not splits_at("2e3m", 1), not splits_at("2e-m", 1)
 claim is_label("m2"), is_label("1/s"), not is_label("1/2"), not is_label("x10"), not is_label("½")
 claim trim("\u{a0}\tsq ft \u{3000}") == "sq ft".bytes, trim("\u{202f}").is_empty()
+claim may_touch("g/m²"), may_touch(""), not may_touch("m2"), not may_touch("sq ft")

@@ -170,6 +170,22 @@ test "each kind of space is read or refused just as an ordinary one is" {
   }
 }
 
+test "no character that's typed into a number cuts it short" (value: F64, typed: Char) {
+  if spaces.has("{typed}") { return }
+  number = to_text(value)
+  for at in 0..=number.size {
+    // It's typed as well as the next character, or in its place.
+    for rest in [number[at..], number[min(at + 1, number.size)..]] {
+      mistyped = "{number[..at]}{typed}{rest}"
+      if plain_refusal(mistyped) is none {
+        expect parts("{mistyped} mm").1 == mistyped
+      } else {
+        expect (mistyped, refusal("{mistyped} mm")) == (mistyped, plain_refusal("{mistyped} mm"))
+      }
+    }
+  }
+}
+
 test "a unit needn't be UTF-8" { expect parse_with_unit([u8('5'), 0xb0]).unit == [0xb0] }
 
 fn without_spaces(text: [u8]) -> [u8] {
