@@ -1,13 +1,13 @@
 # Notes
 
 ## Open questions
-- Should a unit be allowed to look like more of its number? Read to the letter, the ticket on units makes `1,3 m` the number 1 with the unit `,3 m`, and `nanometers` a NaN. That breaks rule 4, so such texts are refused, by the first of the other rules below. It costs a few real labels: `5 /100km` and `3 °²` are refused, and `1e` and `infm` need a space.
+None.
 
 ## Rules that must always hold
 1. Every finite number that I save comes back bit for bit, including negative zero, the tiniest values and the powers of two.
 2. Unless I ask for set places, a number is printed with the fewest digits that can do that, and of those the closest, so the 1.3 that I typed stays 1.3. Of two that are equally close, it's the one with the even last digit.
 3. Any decimal that I type, however long, reads as the nearest double, and a tie goes to the even one. With a shift, it's divided exactly first, and rounded only once. One that's then out of range reads as an infinity or a zero.
-4. Text that isn't a number is refused, and never read as some other number. A shift changes neither which texts are refused nor where. A mistyped number, such as `1,3 m`, `1 000 mm` or `1½ in`, isn't read as a shorter one with a unit.
+4. Text that isn't a number is refused, and never read as some other number. A shift changes neither which texts are refused nor where. A mistyped number, such as `1,3 m`, `1 000 mm`, `1½ in` or `1O0 mm`, isn't read as a shorter one with a unit, apart from the limit that README.md gives.
 5. Printing into my buffer allocates nothing, and never gives me part of a number when the buffer is too small, with set places or without.
 6. No value, buffer or text makes the package crash or hang.
 7. A few million values print in seconds at most. So do everyday values with set places, and they read as quickly with a shift or a unit.
@@ -15,9 +15,9 @@
 9. If the places hold all of the measure's digits, reading the text with the same shift gives my finite value back bit for bit, in every direction. Only negative zero comes back as zero.
 10. Places outside 0 to 400, or a shift outside -30 to 30, are never clamped.
 11. A value that's read with a unit is, bit for bit, what `parse` gives for the bytes that are reported as its number. `parse` and `parse_shifted` themselves refuse units.
+12. A printed value, a space and an allowed unit come back as that value and that unit.
 
 ## Other rules
-- A unit can't look like more of its number. It has no digit before its first letter other than `e` or `x`, unless it starts like `1/min`. An `e` where the exponent would start is a broken exponent if a bare sign, a space or the end follows it. No letter can touch `inf`, `infinity` or `nan`.
 - A space inside a unit is kept as it was typed, so `sq ft` with a no-break space isn't the same unit as with an ordinary one. No space of any kind may come before the number, though the demo drops ASCII ones after a line's `=`.
 - In a demo plan, a name ends at its line's first `=`, and all the rest of the line has to be the number and any unit. A unit can't hold an `=`, so two measures on one line are refused. A name can't start with a byte order mark, though the file can.
 - The demo's `list` puts `inf`, `-inf` and `nan`, which have no point, at the right of the column. It shows a control character in a name or a unit as U+FFFD, so that the column stays straight.

@@ -184,7 +184,8 @@ pub fn parse_shifted(text: [u8], shift: Shift) -> F64 fails NotANumber {
 // of the text, without the spaces of any kind around it, and nothing is converted.
 //
 // If there's no number, or the rest looks like more of it, as in "1,3 m" or "1½ in", the text is
-// refused just as `parse` refuses it.
+// refused just as `parse` refuses it. So is a unit that touches its number, unless it's one word
+// with none of the digits 0 to 9.
 pub fn parse_with_unit(text: [u8]) -> Quantity fails NotANumber {
   claim terminates
   claim never panics except ["deep recursion"]
@@ -235,6 +236,8 @@ pub fn parse_with_unit(text: [u8]) -> Quantity fails NotANumber {
   // Nor behind anything else that's typed into the number. Only a space can end it before a digit.
   claim if succeeds and not quantity.is_space_at(text, result.number.size) {
     every at in result.number.size..text.size { not text[at].is_digit() }
+  } by {
+    quantity.has_no_digit_if_it_touches(text, result.number.size)
   }
 
   // A text that can't be split is all left to `parse`, which says where it goes wrong.

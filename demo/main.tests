@@ -45,7 +45,7 @@ test "any plan loads as it was saved, apart from a NaN's bits" (kite: Plan) {
   }
 }
 
-// A unit can follow the last digit. Before that, only a letter can start one, as in "1.2m5".
+// A unit can only follow the last digit.
 test "with any stray character in it, a value is read whole, given a unit or refused" {
   for at in 0..=4 {
     for byte in u8(0)..128 {
@@ -55,7 +55,7 @@ test "with any stray character in it, a value is read whole, given a unit or ref
       if written.trim().to_float() is some(value) {
         expect plan.decode(line).measures == [Measure { name: "spar", value }]
         expect bits_of(plan.decode(line)) == [("spar", value.bits())]
-      } else if starts_a_unit(byte, at) {
+      } else if at == 4 and byte is not 'e' | 'E' | '=' {
         value = written[..at].to_float() else never
         expect plan.decode(line).measures == [Measure { name: "spar", value, unit: written[at..] }]
       } else {
@@ -63,11 +63,6 @@ test "with any stray character in it, a value is read whole, given a unit or ref
       }
     }
   }
-}
-
-fn starts_a_unit(byte: u8, at: Int) -> Bool {
-  if at == 4 { return byte is not 'e' | 'E' | '=' }
-  at > 0 and byte.is_letter() and byte is not 'e' | 'E' | 'x' | 'X'
 }
 
 test "load and list end a measure's line with its unit" with scenarios {
@@ -85,7 +80,7 @@ test "load and list end a measure's line with its unit" with scenarios {
       "cells     2.00",
     ]
 
-    write_file("odd.kite", "sail = 7.7  sq ft \r\nlift = inf N\r\ncloth = 42g\r/m²")
+    write_file("odd.kite", "sail = 7.7  sq ft \r\nlift = inf N\r\ncloth = 42 g\r/m²")
     expect run_command("list odd.kite 1").stdout.lines()
       == ["sail    7.7 sq ft", "lift    inf N", "cloth  42.0 g\u{fffd}/m²"]
   })

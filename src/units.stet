@@ -19,7 +19,9 @@ pub fn number_size(text: [u8]) -> Size? {
   proof quantity.has_one_longest_number(text)
   (_, start) = syntax.scan_sign(text, 0)
   size = try (decimal_end(text, start) else word_end(text, start))
-  if has_stray_digit(trim(text[size..])) { none } else { size }
+  unit = trim(text[size..])
+  if space_size(text, size) is none and not may_touch(unit) { return none }
+  if has_stray_digit(unit) { none } else { size }
 }
 
 // Like std's `trim`, but also drops no-break, thin and other spaces that aren't ASCII.
@@ -101,6 +103,18 @@ fn word_end(text: [u8], start: Size) -> Size? {
 
 fn starts_with_word(text: [u8], word: [u8]) -> Bool {
   text.first_items(word.size).equals_no_case_ascii(word)
+}
+
+// Whether the unit is one word with none of 0 to 9. Any other that touches its number may be a
+// slip, as in "1O0" or "12O mm", with the letter O.
+fn may_touch(unit: [u8]) -> Bool {
+  claim result == quantity.may_touch(unit)
+
+  for at, byte in unit {
+    if byte.is_digit() or space_size(unit, at) is not none { return false }
+  }
+
+  true
 }
 
 // Whether a digit comes before the unit's first letter. An `e` or an `x` doesn't count as one,

@@ -8,6 +8,7 @@ import ../bench/samples { Kind }
 const count = 3_000_000
 const limit = 10s
 const labels: List<Text> = ["m", "mm", "°", "%", "m2", "g/m²", "sq ft", ""]
+const gaps: List<Text> = ["", " ", "  ", "\u{a0}", "\u{202f}"]
 
 fn main() -> u8 {
   var rng = random.new(7)
@@ -15,7 +16,10 @@ fn main() -> u8 {
     values = List.filled_by(count, _ => samples.draw(kind, edit rng))
     var page = "", ends = List.filled(count + 1, 0)
     for n, value in values {
-      page.add("{shortest.to_text(value)}{" ".repeat(n % 3)}{labels[n % labels.size]}")
+      label = labels[n % labels.size]
+      gap = gaps[n % gaps.size]
+      needs_space = gap.is_empty() and label is "m2" | "sq ft"
+      page.add("{shortest.to_text(value)}{if needs_space { " " } else { gap }}{label}")
       ends[n + 1] = page.size
     }
 

@@ -110,16 +110,20 @@ fn plain_refusal(text: [u8]) -> Size? {
   none
 }
 
-const labels: List<Text> = [
-  "m", "°", "°C", "%", "\"", "'", "m2", "м2", "µm", "g/m²", "sq ft", "in.", "/s", "s-1", "l/100 km",
-  "em", "eV", "x", "lx2", "€/m2", "㎡",
+// These may touch their number.
+const words: List<Text> = [
+  "m", "°", "°C", "%", "\"", "'", "µm", "g/m²", "in.", "/s", "em", "eV", "x", "㎡",
 ]
 
-test "any value comes back with any label, with or without a space" (value: F64) {
+const spaced_labels: List<Text> = ["m2", "м2", "sq ft", "s-1", "l/100 km", "lx2", "€/m2"]
+const labels = words + spaced_labels
+
+test "any value comes back with any label, which needs no space if it's a word" (value: F64) {
   number = to_text(value)
-  for label in labels {
-    expect parts("{number} {label}") == (number, number, label)
-    if value.is_finite() { expect parts("{number}{label}") == (number, number, label) }
+  for label in labels { expect parts("{number} {label}") == (number, number, label) }
+  for label in spaced_labels { expect refusal("{number}{label}") is not none }
+  if value.is_finite() {
+    for label in words { expect parts("{number}{label}") == (number, number, label) }
   }
 }
 

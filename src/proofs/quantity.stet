@@ -164,3 +164,32 @@ pub proof fn has_no_digit_behind_a_separator(unit: [u8]) {
     prove is_digit_at(unit, 1)
   }
 }
+
+pub proof fn has_no_digit_if_it_touches(text: [u8], size: Int) {
+  require 0 <= size <= text.size <= Size.max_items()
+  require not is_space_at(text, size), may_touch(trim(text[size..]))
+  claim every at in size..text.size { not text[at].is_digit() }
+
+  rest = text[size..]
+  if size < text.size { has_the_same_char(text, size, text.size, 0) }
+  are_the_last_spaces(rest, 0, 0)
+  end = last_spaces(rest, 0)
+  prove trim(rest) == rest[..end]
+  prove every at in size..text.size { not text[at].is_digit() } by {
+    if at >= size + end {
+      spaces_have_no_digit(rest[end..], at - size - end)
+    } else {
+      prove text[at] == trim(rest)[at - size]
+    }
+  }
+}
+
+proof fn spaces_have_no_digit(text: [u8], at: Int) {
+  require 0 <= at < text.size, trim_start(text).is_empty()
+  decreases text.size
+  claim not text[at].is_digit()
+
+  starts_a_space(text, 0)
+  width = utf8_width(text[0])
+  if at >= width { spaces_have_no_digit(text[width..], at - width) }
+}
