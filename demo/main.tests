@@ -132,3 +132,34 @@ test "bad places get the usage message" with scenarios {
     }
   })
 }
+
+fn saved(name: Str) -> List<u8> {
+  (kites.all().first_where(kite => kite.0 == name) else never).1.encode()
+}
+
+fn zeroed(file: [u8], start: Size, end: Size) -> List<u8> {
+  concat([file[..start], List.filled(end - start, u8(0)), file[end..]])
+}
+
+// Returns how `load` and `list` each end.
+fn load_and_list(file: [u8]) -> List<CommandResult> {
+  write_file("plan.kite", file)
+  [run_command("load plan.kite"), run_command("list plan.kite 3")]
+}
+
+test "a plan with a control character in a name or a unit is refused" with scenarios {
+  scenarios.run(main, autostart: false, () => {
+    delta = saved("delta")
+    for file in [
+      zeroed(delta, 20, delta.size),
+      zeroed(delta, 13, 59),
+      concat(["span = 2.4\nkeel\u{1b}[K = 0.95\n"]),
+      concat(["span = 2.4\nkeel = 0.95 m\u{1b}[K\n"]),
+    ] {
+      for answer in load_and_list(file) {
+        expect (answer.exit_code, answer.stdout) == (1, "")
+        expect answer.stderr.starts_with("error: line 2: ")
+      }
+    }
+  })
+}

@@ -100,6 +100,13 @@ test "a label that looks like more of the number is refused" {
   expect refusal("3 €/10 m") == 1
 }
 
+test "a unit with a control character is refused" {
+  expect refusal("0.\u{0}\u{0}") == 2
+  for text in ["1.3 m\u{1b}[K", "1.3 m\u{7f}", "1.3 m\u{85}", "1.3\u{b}m", "7.7 sq\tft"] {
+    expect (text, refusal(text)) == (text, 3)
+  }
+}
+
 fn refusal(text: [u8]) -> Size? {
   _ = parse_with_unit(text) catch problem { return problem.offset }
   none
