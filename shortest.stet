@@ -240,6 +240,11 @@ pub fn parse_with_unit(text: [u8]) -> Quantity fails NotANumber {
     quantity.has_no_digit_if_it_touches(text, result.number.size)
   }
 
+  // Zero bytes from a damaged file never pass for a unit, and nor does a terminal's escape code.
+  claim if succeeds {
+    every byte in result.unit { byte >= ' ' and byte != 127 }
+  }
+
   // A text that can't be split is all left to `parse`, which says where it goes wrong.
   size = units.number_size(text) else text.size
   number = text[..size]
@@ -292,8 +297,11 @@ pub proof fn reads_back_with_unit(value: F64, number: [u8], unit: [u8], text: [u
   quantity.splits_at_the_space(text, number.size, space)
 }
 
-// Whether these bytes have no spaces around them, and don't look like more of a number.
-pub spec fn is_unit(unit: [u8]) -> Bool { unit == quantity.trim(unit) and quantity.is_label(unit) }
+// Whether these bytes have no spaces around them and no control character, and don't look like more
+// of a number.
+pub spec fn is_unit(unit: [u8]) -> Bool {
+  unit == quantity.trim(unit) and quantity.is_label(unit) and not quantity.has_control(unit)
+}
 
 // Whether the format's places hold all of the digits of a finite value's measure.
 pub spec fn holds_all_digits(value: F64, format: Format) -> Bool {

@@ -163,3 +163,29 @@ test "a plan with a control character in a name or a unit is refused" with scena
     }
   })
 }
+
+test "no run of zero bytes goes unnoticed, wherever it is" (kite: Plan, a: Size, b: Size) {
+  for file in [saved("delta"), kite.encode()] {
+    if file.is_empty() { continue }
+    start = a % file.size
+    damaged = zeroed(file, start, start + 1 + b % (file.size - start))
+    line = file[..start].count(byte => byte == '\n') + 1
+    expect plan.decode(damaged.utf8_lossy()) fails BadLine { number, .. } and number == line
+  }
+}
+
+fn is_control(char: Char) -> Bool { Int(char) < 0x20 or 0x7f <= Int(char) <= 0x9f }
+
+test "no control character in a plan reaches the terminal" with scenarios {
+  scenarios.run(main, autostart: false, () => {
+    line = "a b = 1 m s"
+    for control in "\u{0}\u{8}\t\u{b}\r\u{1b}\u{7f}\u{85}\u{9b}".chars {
+      for at in 0..=line.size {
+        for answer in load_and_list("{line[..at]}{control}{line[at..]}\n") {
+          shown = answer.stdout + answer.stderr
+          expect not shown.chars.any(char => char != '\n' and is_control(char))
+        }
+      }
+    }
+  })
+}

@@ -11,6 +11,7 @@ pub spec fn splits_at(text: [u8], size: Int) -> Bool {
   is_longest_number(text, size)
     and ends_cleanly(text, size)
     and is_label(trim(text[size..]))
+    and not has_control(trim(text[size..]))
     and (is_space_at(text, size) or may_touch(trim(text[size..])))
 }
 
@@ -71,6 +72,10 @@ pub spec fn may_touch(unit: [u8]) -> Bool {
   every at in 0..unit.size { not is_space_at(unit, at) and not grammar.is_digit(unit[at]) }
 }
 
+pub spec fn has_control(unit: [u8]) -> Bool {
+  any at in 0..unit.size { is_control_at(unit, at) }
+}
+
 pub spec fn is_reciprocal(unit: [u8]) -> Bool {
   byte_at(unit, 0) == '1' and byte_at(unit, 1) == '/' and is_letter_at(unit, 2)
 }
@@ -95,6 +100,10 @@ pub spec fn is_digit_at(text: [u8], at: Int) -> Bool {
     and unicode.category(char) is :decimal_number | :letter_number | :other_number
 }
 
+pub spec fn is_control_at(text: [u8], at: Int) -> Bool {
+  char_at(text, at) is some(char) and unicode.category(char) is :control
+}
+
 pub spec fn is_space_at(text: [u8], at: Int) -> Bool {
   char_at(text, at) is some(char)
     and (unicode.category(char) is :space_separator or char is '\t' | '\n' | '\r' | '\u{c}')
@@ -110,3 +119,4 @@ claim splits_at("1.3 m", 3), splits_at("2em", 1), not splits_at("2e3m", 1), not 
 claim is_label("m2"), is_label("1/s"), not is_label("1/2"), not is_label("x10"), not is_label("½")
 claim trim("\u{a0}\tsq ft \u{3000}") == "sq ft".bytes, trim("\u{202f}").is_empty()
 claim may_touch("g/m²"), may_touch(""), not may_touch("m2"), not may_touch("sq ft")
+claim has_control("sq\tft"), has_control("m\u{85}"), not has_control("м…")

@@ -197,6 +197,21 @@ test "no character that's typed into a number cuts it short" (value: F64, typed:
   }
 }
 
+test "just the control characters are refused in a unit, and just the spaces are trimmed" {
+  for code in u32(0)..0x3100 {
+    char = Char.of(code) else never
+    is_control = code < 0x20 or 0x7f <= code <= 0x9f
+    expect (code, refusal("1 m{char}m") is not none) == (code, is_control)
+    if spaces.has("{char}") {
+      expect parts("1 m{char}").2 == "m"
+    } else if is_control {
+      expect refusal("1 m{char}") == 1
+    } else {
+      expect parts("1 m{char}").2 == "m{char}"
+    }
+  }
+}
+
 test "a unit needn't be UTF-8" { expect parse_with_unit([u8('5'), 0xb0]).unit == [0xb0] }
 
 fn without_spaces(text: [u8]) -> [u8] {
