@@ -20,4 +20,4 @@ None.
 ## Other rules
 - A space inside a unit is kept as it was typed, so `sq ft` with a no-break space isn't the same unit as with an ordinary one. No space of any kind may come before the number, though the demo drops ASCII ones after a line's `=`.
 - In a demo plan, a name ends at its line's first `=`, and all the rest of the line has to be the number and any unit. A unit can't hold an `=`, so two measures on one line are refused. A name can't start with a byte order mark, though the file can.
-- The demo's `list` puts `inf`, `-inf` and `nan`, which have no point, at the right of the column. It shows a control character in a name or a unit as U+FFFD, so that the column stays straight.
+- The demo's `list` puts `inf`, `-inf` and `nan`, which have no point, at the right of the column. It shows a direction override in a name or a unit as U+FFFD, so that the column stays straight.

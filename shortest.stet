@@ -184,8 +184,8 @@ pub fn parse_shifted(text: [u8], shift: Shift) -> F64 fails NotANumber {
 // of the text, without the spaces of any kind around it, and nothing is converted.
 //
 // If there's no number, or the rest looks like more of it, as in "1,3 m" or "1½ in", the text is
-// refused just as `parse` refuses it. So is a unit that touches its number, unless it's one word
-// with none of the digits 0 to 9.
+// refused just as `parse` refuses it. So is a unit that holds a control character, or that
+// touches its number and isn't one word with none of the digits 0 to 9.
 pub fn parse_with_unit(text: [u8]) -> Quantity fails NotANumber {
   claim terminates
   claim never panics except ["deep recursion"]
@@ -243,6 +243,8 @@ pub fn parse_with_unit(text: [u8]) -> Quantity fails NotANumber {
   // Zero bytes from a damaged file never pass for a unit, and nor does a terminal's escape code.
   claim if succeeds {
     every byte in result.unit { byte >= ' ' and byte != 127 }
+  } by {
+    quantity.has_no_control_byte(result.unit)
   }
 
   // A text that can't be split is all left to `parse`, which says where it goes wrong.

@@ -53,7 +53,7 @@ fn list(file: Path, places: Places) {
   }
 }
 
-// Replaces control characters, as the table does in a name.
+// Replaces the marks that change the text's direction, as the table does in a name.
 fn printable(text: Str) -> Text { unicode.format_table([[text]], []).trim_suffix("\n") }
 
 fn row_for(measure: plan.Measure, places: Places) -> List<Text> {

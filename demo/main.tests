@@ -55,7 +55,7 @@ test "with any stray character in it, a value is read whole, given a unit or ref
       if written.trim().to_float() is some(value) {
         expect plan.decode(line).measures == [Measure { name: "spar", value }]
         expect bits_of(plan.decode(line)) == [("spar", value.bits())]
-      } else if at == 4 and byte is not 'e' | 'E' | '=' {
+      } else if at == 4 and not is_control(Char(byte)) and byte is not 'e' | 'E' | '=' {
         value = written[..at].to_float() else never
         expect plan.decode(line).measures == [Measure { name: "spar", value, unit: written[at..] }]
       } else {
@@ -80,7 +80,7 @@ test "load and list end a measure's line with its unit" with scenarios {
       "cells     2.00",
     ]
 
-    write_file("odd.kite", "sail = 7.7  sq ft \r\nlift = inf N\r\ncloth = 42 g\r/m²")
+    write_file("odd.kite", "sail = 7.7  sq ft \r\nlift = inf N\r\ncloth = 42g\u{202e}/m²")
     expect run_command("list odd.kite 1").stdout.lines()
       == ["sail    7.7 sq ft", "lift    inf N", "cloth  42.0 g\u{fffd}/m²"]
   })

@@ -1,13 +1,15 @@
 // A kite's plan, and the text that it's saved as: a line such as `spine = 1.3 m` for each measure.
 
 import shortest
+import unicode
 
-// A name holds nothing that the file uses as a separator, or that loading drops.
+// A name holds nothing that the file uses as a separator, or that loading drops. Nor does it hold a
+// control character, such as a line feed, an escape or a damaged file's zero bytes.
 pub type Name = Text where is_name(it)
 
 fn is_name(text: Str) -> Bool {
   not text.has('=')
-    and not text.has('\n')
+    and not text.chars.any(char => unicode.category(char) is :control)
     and text == text.trim()
     and not text.starts_with("\u{feff}")
 }
@@ -18,7 +20,7 @@ pub type Unit = Text where it.is_empty() or is_unit(it)
 fn is_unit(text: Str) -> Bool {
   line = "0 {text}"
   quantity = shortest.parse_with_unit(line) catch _ { return false }
-  quantity.unit == text.bytes and not text.has('=') and not text.has('\n')
+  quantity.unit == text.bytes and not text.has('=')
 }
 
 pub data Measure { name: Name, value: F64, unit: Unit = "" }

@@ -2,11 +2,11 @@
 
 import unicode
 import ./grammar
-import ./quantity { is_digit_at, is_letter_at }
+import ./quantity { is_control_at, is_digit_at, is_letter_at }
 import ./syntax
 
 // Returns the size of the number that a text starts with. It's none if there's no number, or if
-// what follows looks like more of it, since "1,3 m" mustn't be read as 1 with the unit ",3 m".
+// what follows can't be its unit, since "1,3 m" mustn't be read as 1 with the unit ",3 m".
 pub fn number_size(text: [u8]) -> Size? {
   claim never allocates
   claim never panics
@@ -21,7 +21,7 @@ pub fn number_size(text: [u8]) -> Size? {
   size = try (decimal_end(text, start) else word_end(text, start))
   unit = trim(text[size..])
   if space_size(text, size) is none and not may_touch(unit) { return none }
-  if has_stray_digit(unit) { none } else { size }
+  if has_stray_digit(unit) or has_control(unit) { none } else { size }
 }
 
 // Like std's `trim`, but also drops no-break, thin and other spaces that aren't ASCII.
@@ -128,26 +128,39 @@ fn has_stray_digit(unit: [u8]) -> Bool {
     match kind_at(unit, at) {
       :digit => return true
       :letter => if unit[at] is not 'e' | 'E' | 'x' | 'X' { return false }
-      :other => {}
+      :control | :other => {}
     }
   }
 
   false
 }
 
-type Kind = digit | letter | other
+// A control character is a sign of a damaged file, or a command to the terminal that shows it.
+fn has_control(unit: [u8]) -> Bool {
+  claim result == quantity.has_control(unit)
+
+  for at in 0..unit.size {
+    if kind_at(unit, at) is :control { return true }
+  }
+
+  false
+}
+
+type Kind = digit | letter | control | other
 
 // Goes by Unicode, so that "½" is a digit and "м" a letter. A byte that starts no character is
-// neither.
+// `:other`.
 fn kind_at(text: [u8], at: Int) -> Kind {
   claim (result is :letter) == is_letter_at(text, at)
   claim (result is :digit) == is_digit_at(text, at)
+  claim (result is :control) == is_control_at(text, at)
 
   (char, _) = text.decode_char(at) else return :other
   match unicode.category(char) {
     :decimal_number | :letter_number | :other_number => :digit
     :uppercase_letter | :lowercase_letter | :titlecase_letter | :modifier_letter | :other_letter =>
       :letter
+    :control => :control
     else => :other
   }
 }

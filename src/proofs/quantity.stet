@@ -193,3 +193,21 @@ proof fn spaces_have_no_digit(text: [u8], at: Int) {
   width = utf8_width(text[0])
   if at >= width { spaces_have_no_digit(text[width..], at - width) }
 }
+
+pub proof fn has_no_control_byte(unit: [u8]) {
+  require unit.size <= Size.max_items(), not has_control(unit)
+  claim every byte in unit { byte >= ' ' and byte != 127 }
+
+  prove every at in 0..unit.size { unit[at] >= ' ' and unit[at] != 127 } by {
+    if unit[at] < 128 {
+      prove char_at(unit, at) == Char(unit[at])
+      ascii_control(unit[at])
+      prove not is_control_at(unit, at)
+    }
+  }
+}
+
+proof fn ascii_control(byte: u8) {
+  require byte < 128
+  claim (unicode.category(Char(byte)) is :control) == (byte < ' ' or byte == 127)
+}
