@@ -22,6 +22,10 @@ test parts {
   "4.5e-5m"             => ("4.5e-5", "4.5e-5", "m")
   "+.5 in"              => ("0.5", "+.5", "in")
   "2.in"                => ("2", "2.", "in")
+  "50#"                 => ("50", "50", "#")
+  "50 #"                => ("50", "50", "#")
+  "50. #"               => ("50", "50.", "#")
+  "50.5#"               => ("50.5", "50.5", "#")
   "-0 mm"               => ("-0", "-0", "mm")
   "9007199254740993 nm" => ("9007199254740992", "9007199254740993", "nm")
   "0.7999999999999999"  => ("0.7999999999999999", "0.7999999999999999", "")
@@ -105,6 +109,11 @@ test "a unit with a control character is refused" {
   for text in ["1.3 m\u{1b}[K", "1.3 m\u{7f}", "1.3 m\u{85}", "1.3\u{b}m", "7.7 sq\tft"] {
     expect (text, refusal(text)) == (text, 3)
   }
+}
+
+test "an older Windows program's infinity or NaN is refused" {
+  for text in ["1.#INF", "1.#QNAN", "1.#J"] { expect refusal(text) == 2 }
+  expect refusal("-1.#IND") == 3
 }
 
 fn refusal(text: [u8]) -> Size? {
