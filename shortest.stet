@@ -240,6 +240,9 @@ pub fn parse_with_unit(text: [u8]) -> Quantity fails NotANumber {
     quantity.has_no_digit_if_it_touches(text, result.number.size)
   }
 
+  // An older Windows program's infinity or NaN, of any kind, is never read as a number.
+  claim if text.starts_with("1.#") or text.starts_with("-1.#") or text.starts_with("+1.#") { fails }
+
   // Zero bytes from a damaged file never pass for a unit, and nor does a terminal's escape code.
   claim if succeeds {
     every byte in result.unit { byte >= ' ' and byte != 127 }

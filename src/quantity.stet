@@ -21,12 +21,16 @@ pub spec fn is_longest_number(text: [u8], size: Int) -> Bool {
     and every longer in size + 1..=text.size { not is_number(text[..longer]) }
 }
 
-// A decimal isn't followed by a broken exponent, nor a word by a letter.
+// A decimal isn't followed by a broken exponent, nor its point by a #, nor a word by a letter.
 pub spec fn ends_cleanly(text: [u8], size: Int) -> Bool {
   require 0 <= size <= text.size
 
   if not is_decimal(text[..size]) { return not is_letter_at(text, size) }
-  not (size == digits_end(text) and is_broken_exponent(text, size))
+  not (size == digits_end(text) and is_broken_exponent(text, size)) and not has_hash_at_point(text)
+}
+
+pub spec fn has_hash_at_point(text: [u8]) -> Bool {
+  byte_at(text, grammar.point(text)) == '.' and byte_at(text, grammar.point(text) + 1) == '#'
 }
 
 pub spec fn is_broken_exponent(text: [u8], at: Int) -> Bool {

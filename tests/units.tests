@@ -221,6 +221,12 @@ test "just the control characters are refused in a unit, and just the spaces are
   }
 }
 
+test "a # is a label anywhere but straight after the point" (whole: Int, rest: Text) {
+  expect refusal("{whole}.#{rest}") == "{whole}.".size
+  for number in ["{whole}", "{whole}.0", "{whole}.e1"] { expect parts("{number}#").2 == "#" }
+  expect parts("{whole}. #").2 == "#"
+}
+
 test "a unit needn't be UTF-8" { expect parse_with_unit([u8('5'), 0xb0]).unit == [0xb0] }
 
 fn without_spaces(text: [u8]) -> [u8] {
