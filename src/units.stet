@@ -63,12 +63,16 @@ fn decimal_end(text: [u8], start: Size) -> Size? {
   claim if result is some(found) { found == size }
   claim (result is not none)
     == (grammar.has_digits(text)
+      and not quantity.has_hash_at_point(text)
       and not (size == grammar.digits_end(text) and quantity.is_broken_exponent(text, size)))
 
   point = skip_digits(text, start)
   has_point = text.get(point) == '.'
   digits_end = if has_point { skip_digits(text, point + 1) } else { point }
   if digits_end - start == Int(has_point) { return none }
+
+  // Older Windows programs write infinities and NaNs as "1.#INF", "-1.#IND" and the like.
+  if has_point and text.get(point + 1) == '#' { return none }
   if text.get(digits_end) is not some('e' | 'E') { return digits_end }
 
   (_, first) = syntax.scan_sign(text, digits_end + 1)
