@@ -189,3 +189,21 @@ test "no control character in a plan reaches the terminal" with scenarios {
     }
   })
 }
+
+test "a plan that ends in the middle of a measure loads, with a warning" with scenarios {
+  scenarios.run(main, autostart: false, () => {
+    diamond = saved("diamond")
+    cut = diamond[..diamond.size - 4]
+    ended = load_and_list(concat([cut, "\n"]))
+    for i, answer in load_and_list(cut) {
+      expect (answer.exit_code, answer.stdout) == (0, ended[i].stdout)
+      expect answer.stdout.lines().size == 6
+      expect answer.stderr.lines().size == 1
+      expect answer.stderr.contains("line 6") and answer.stderr.contains("may be cut short")
+    }
+
+    for answer in load_and_list(diamond) + load_and_list("") {
+      expect (answer.exit_code, answer.stderr) == (0, "")
+    }
+  })
+}
