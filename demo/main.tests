@@ -207,3 +207,27 @@ test "a plan that ends in the middle of a measure loads, with a warning" with sc
     }
   })
 }
+
+test "wherever a plan is cut, it's refused, warned of, or has only whole measures" with scenarios {
+  scenarios.run(main, autostart: false, () => {
+    file = "\u{feff}\nspan = 2.45 m\r\n \n\tskin = 4.5e-5\ntilt = 12°\n\u{a0} ".bytes
+    whole = plan.decode(file.utf8_lossy()).measures
+    for size in 0..=file.size {
+      cut = file[..size]
+      (_, last_line) = cut.cut_last('\n')
+      number = cut.count(byte => byte == '\n') + 1
+      for answer in load_and_list(cut) {
+        if cut.utf8() is none or (plan.decode(cut.utf8_lossy()) catch _ { none }) is none {
+          expect (answer.exit_code, answer.stdout) == (1, "")
+          expect not answer.stderr.contains("may be cut short")
+        } else if (last_line else cut).has('=') {
+          expect (answer.exit_code, answer.stderr.lines().size) == (0, 1)
+          expect answer.stderr.contains("line {number} may be cut short")
+        } else {
+          expect (answer.exit_code, answer.stderr) == (0, "")
+          expect plan.decode(cut.utf8_lossy()).measures == whole[..answer.stdout.lines().size]
+        }
+      }
+    }
+  })
+}
