@@ -33,9 +33,20 @@ fn save(folder: Path) {
   }
 }
 
+// A plan that's typed by hand often lacks its last line end, so that only gets a warning.
+fn read_plan(file: Path) -> plan.Plan {
+  text = io.read_text(file)
+  kite = plan.decode(text)
+  if plan.unended_line(text) is some(number) {
+    Log.line("warning: line {number} may be cut short, since it has no line end")
+  }
+
+  kite
+}
+
 // Shows each measure beside the bits that it was loaded as.
 fn load(file: Path) {
-  for measure in plan.decode(io.read_text(file)).measures {
+  for measure in read_plan(file).measures {
     text = shortest.to_text(measure.value)
     bits = measure.value.bits().hex(16)
     Console.print("{measure.name.pad_end(17)} {text.pad_end(20)} {bits}{measure.suffix()}")
@@ -45,7 +56,7 @@ fn load(file: Path) {
 // Every number has the same places, so aligning them on the right lines up their points. The
 // units aren't a column, since they follow after just one space.
 fn list(file: Path, places: Places) {
-  measures = plan.decode(io.read_text(file)).measures
+  measures = read_plan(file).measures
   rows = measures.map(measure => row_for(measure, places))
   for i, line in unicode.format_table(rows, [:left, :right]).lines() {
     unit = measures[i].unit

@@ -69,3 +69,10 @@ pub fn decode(file: Str) -> Plan fails BadLine {
 
   Plan { measures }
 }
+
+// Returns the number of the last measure's line, if no line feed follows it.
+pub fn unended_line(file: Str) -> Int? {
+  if file.ends_with("\n") { return none }
+  lines = file.lines()
+  if (try lines.last()).is_blank() { none } else { lines.size }
+}
