@@ -32,6 +32,12 @@ test "a line with a second = is refused, and not read as some other number" {
   }
 }
 
+test "a plan has no comments" {
+  expect plan.decode("# the spars") fails BadLine { number: 1, .. }
+  expect plan.decode("#spine = 1.2 m # old").measures
+    == [Measure { name: "#spine", value: 1.2, unit: "m # old" }]
+}
+
 test "any plan loads as it was saved, apart from a NaN's bits" (kite: Plan) {
   loaded = plan.decode(kite.encode().utf8_lossy()).measures
   expect loaded.size == kite.measures.size
