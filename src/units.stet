@@ -31,8 +31,9 @@ pub fn trim(text: [u8]) -> [u8] {
   rest = trim_start(text)
   var end = 0
   loop {
+    // The last spaces don't start before `end`.
     invariant 0 <= end <= rest.size
-    invariant quantity.last_spaces(rest, 0) == quantity.last_spaces(rest, end)
+      and quantity.last_spaces(rest, 0) == quantity.last_spaces(rest, end)
     decreases rest.size - end
 
     after = trim_start(rest[end..])
@@ -47,7 +48,6 @@ fn trim_start(text: [u8]) -> [u8] {
 
   var rest = text
   while space_size(rest, 0) is some(size) {
-    invariant quantity.trim_start(rest) == quantity.trim_start(text)
     decreases rest.size
 
     rest = rest[size..]

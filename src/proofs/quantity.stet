@@ -79,17 +79,6 @@ pub proof fn splits_at_the_space(text: [u8], size: Int, space: [u8]) {
 proof fn starts_a_space(text: [u8], at: Int) {
   require 0 <= at < text.size, is_space_at(text, at)
   claim text[at].is_space() or text[at] >= 128, not is_letter_at(text, at)
-
-  if text[at] < 128 {
-    prove char_at(text, at) == Char(text[at])
-    ascii_space(text[at])
-  }
-}
-
-proof fn ascii_space(byte: u8) {
-  require byte < 128
-  claim (unicode.category(Char(byte)) is :space_separator) == (byte == ' ')
-  claim if byte.is_space() { unicode.category(Char(byte)) is :space_separator | :control }
 }
 
 // A character of a slice is also one of the whole text, and the other way round if it fits.
@@ -112,11 +101,8 @@ pub proof fn passes_inner_spaces(text: [u8], at: Int) {
     width = utf8_width(text[at])
     prove every inside in at + 1..at + width {
       last_spaces(text, inside) == last_spaces(text, inside + 1)
-    } by {
-      prove not is_space_at(text[inside..], 0)
     }
 
-    prove last_spaces(text, at) == last_spaces(text, at + width)
     passes_inner_spaces(text, at + width)
   }
 }
@@ -128,23 +114,11 @@ pub proof fn leaves_no_space(text: [u8]) {
   claim every size in 0..=unit.size { not is_space(unit[..size]) and not is_space(unit[size..]) }
 
   rest = trim_start(text)
-  starts_with_no_space(text)
-  prove every size in 0..=unit.size { not is_space(unit[..size]) } by {
-    if size > 0 { has_the_same_char(rest, 0, size, 0) }
-  }
-
   prove every size in 0..unit.size { not is_space(unit[size..]) } by {
     are_the_last_spaces(rest, 0, size)
     has_the_same_char(rest, size, unit.size, 0)
     has_the_same_char(rest, size, rest.size, 0)
   }
-}
-
-proof fn starts_with_no_space(text: [u8]) {
-  decreases text.size
-  claim not is_space_at(trim_start(text), 0)
-
-  if is_space_at(text, 0) { starts_with_no_space(text[utf8_width(text[0])..]) }
 }
 
 proof fn are_the_last_spaces(text: [u8], start: Int, at: Int) {
@@ -174,13 +148,8 @@ pub proof fn has_no_digit_if_it_touches(text: [u8], size: Int) {
   if size < text.size { has_the_same_char(text, size, text.size, 0) }
   are_the_last_spaces(rest, 0, 0)
   end = last_spaces(rest, 0)
-  prove trim(rest) == rest[..end]
   prove every at in size..text.size { not text[at].is_digit() } by {
-    if at >= size + end {
-      spaces_have_no_digit(rest[end..], at - size - end)
-    } else {
-      prove text[at] == trim(rest)[at - size]
-    }
+    if at >= size + end { spaces_have_no_digit(rest[end..], at - size - end) }
   }
 }
 
@@ -189,7 +158,6 @@ proof fn spaces_have_no_digit(text: [u8], at: Int) {
   decreases text.size
   claim not text[at].is_digit()
 
-  starts_a_space(text, 0)
   width = utf8_width(text[0])
   if at >= width { spaces_have_no_digit(text[width..], at - width) }
 }
@@ -197,17 +165,4 @@ proof fn spaces_have_no_digit(text: [u8], at: Int) {
 pub proof fn has_no_control_byte(unit: [u8]) {
   require unit.size <= Size.max_items(), not has_control(unit)
   claim every byte in unit { byte >= ' ' and byte != 127 }
-
-  prove every at in 0..unit.size { unit[at] >= ' ' and unit[at] != 127 } by {
-    if unit[at] < 128 {
-      prove char_at(unit, at) == Char(unit[at])
-      ascii_control(unit[at])
-      prove not is_control_at(unit, at)
-    }
-  }
-}
-
-proof fn ascii_control(byte: u8) {
-  require byte < 128
-  claim (unicode.category(Char(byte)) is :control) == (byte < ' ' or byte == 127)
 }
