@@ -128,6 +128,23 @@ test "list lines up any names and sizes" with scenarios {
   })
 }
 
+test "list shows both measures that have one name" with scenarios {
+  scenarios.run(main, autostart: false, () => {
+    write_file("twice.kite", "spar = 1.1\nspar = 1.2 m\n")
+    expect run_command("list twice.kite 2")
+      == CommandResult { stdout: "spar  1.10\nspar  1.20 m\n" }
+  })
+}
+
+test "load cuts neither a long name nor a long number" with scenarios {
+  scenarios.run(main, autostart: false, () => {
+    write_file("long.kite", "the line from the bridle = -2.2250738585072014e-308 m\n")
+    expect run_command("load long.kite") == CommandResult {
+      stdout: "the line from the bridle -2.2250738585072014e-308 8010000000000000 m\n",
+    }
+  })
+}
+
 test "bad places get the usage message" with scenarios {
   scenarios.run(main, autostart: false, () => {
     write_file("one.kite", "keel = 0.95")
@@ -151,6 +168,21 @@ fn zeroed(file: [u8], start: Size, end: Size) -> List<u8> {
 fn load_and_list(file: [u8]) -> List<CommandResult> {
   write_file("plan.kite", file)
   [run_command("load plan.kite"), run_command("list plan.kite 3")]
+}
+
+test "load and list say why a line isn't a measure" with scenarios {
+  scenarios.run(main, autostart: false, () => {
+    for (line, reason) in [
+      ("spine 1.3", "there's no ="),
+      ("spar = 1.1 m = 3", "1.1 m = 3 isn't a number"),
+      ("spine =\u{a0}700.1 mm", "\u{a0}700.1 mm isn't a number"),
+      ("a\u{1b}[K = 1 m", "the name isn't valid"),
+    ] {
+      for answer in load_and_list("{line}\n") {
+        expect answer == CommandResult { exit_code: 1, stderr: "error: line 1: {reason}\n" }
+      }
+    }
+  })
 }
 
 test "a plan with a control character in a name or a unit is refused" with scenarios {

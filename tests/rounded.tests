@@ -43,6 +43,13 @@ test millimeters {
   9.999999999999999e-10 => "0 0 0"
 }
 
+test "a half that a negative shift makes is rounded in each direction" {
+  formats =
+    [Direction.nearest, :up, :down].map(direction => Format { places: 0, shift: -2, direction })
+  expect formats.map(format => to_rounded_text(1250.0, format)) == ["13", "13", "12"]
+  expect formats.map(format => to_rounded_text(-1250.0, format)) == ["-13", "-12", "-13"]
+}
+
 test "the far ends have no exponent" (direction: Direction) {
   expect to_rounded_text(1200.0, Format { places: 4, shift: -6, direction }) == "0.0012"
   expect to_rounded_text(5e-324, Format { places: 354, shift: -30, direction })
@@ -71,6 +78,26 @@ test "a carry counts toward the size that's needed" {
   expect small == "abcd".bytes
   expect write_rounded(9.995, Format { places: 2 }, edit large) == 5
   expect large == "10.00fgh".bytes
+}
+
+test "an infinity's sign counts toward the size that's needed" {
+  var buffer = copy "abc".bytes
+  expect write_rounded(-F64.infinity(), Format { places: 2 }, edit buffer) fails BufferTooSmall {
+    needed: 4,
+  }
+
+  expect buffer == "abc".bytes
+}
+
+test "a negative value needs room for its sign only if it doesn't round to zero" {
+  down = Format { places: 2, direction: :down }
+  var small = copy "abcd".bytes, large = copy "abcde".bytes
+  expect write_rounded(-0.004, down, edit small) fails BufferTooSmall { needed: 5 }
+  expect small == "abcd".bytes
+  expect write_rounded(-0.004, down, edit large) == 5
+  expect large == "-0.01".bytes
+  expect write_rounded(-0.004, Format { places: 2 }, edit small) == 4
+  expect small == "0.00".bytes
 }
 
 test "a buffer gets the whole text and nothing else, or is left alone" (

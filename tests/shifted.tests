@@ -9,6 +9,9 @@ fn shown(text: Str, shift: Shift) -> Text { shortest.to_text(parse_shifted(text,
 
 test shown {
   "700.1", 3                      => "0.7001"
+  "+.5", -2                       => "50"
+  "2.", 3                         => "0.002"
+  "6.02E+23", 3                   => "6.02e20"
   "-0", 3                         => "-0"
   "1e310", 3                      => "1e307"
   "1e-322", 3                     => "0"

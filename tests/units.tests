@@ -19,6 +19,7 @@ test parts {
   "0.715 m2"            => ("0.715", "0.715", "m2")
   "42 g/m²"             => ("42", "42", "g/m²")
   "7.7 sq ft"           => ("7.7", "7.7", "sq ft")
+  "7.7 sq\u{a0}ft"      => ("7.7", "7.7", "sq\u{a0}ft")
   "4.5e-5m"             => ("4.5e-5", "4.5e-5", "m")
   "+.5 in"              => ("0.5", "+.5", "in")
   "2.in"                => ("2", "2.", "in")
@@ -34,11 +35,21 @@ test parts {
   "2em"                 => ("2", "2", "em")
   "2E3eV"               => ("2000", "2E3", "eV")
   "2 e"                 => ("2", "2", "e")
+  "4.5e°"               => ("4.5", "4.5", "e°")
+  "2e5e"                => ("200000", "2e5", "e")
   "60 1/min"            => ("60", "60", "1/min")
   "1e999 m"             => ("inf", "1e999", "m")
+  "-1e-999 m"           => ("-0", "-1e-999", "m")
   "-Infinity m"         => ("-inf", "-Infinity", "m")
   "inf%"                => ("inf", "inf", "%")
   "NaN mm"              => ("nan", "NaN", "mm")
+  "-nan mm"             => ("nan", "-nan", "mm")
+}
+
+test "a NaN reads as the same bits with either sign, and with a unit" {
+  for value in [parse("nan"), parse("-nan"), parse_with_unit("-nan mm").value] {
+    expect value.bits() == 0x7ff8_0000_0000_0000
+  }
 }
 
 test "the number can be read again with a shift, and the other readers still refuse the unit" {
@@ -89,6 +100,7 @@ test "a unit that touches its number is one word, with none of the digits 0 to 9
   for text in ["1O0 mm", "1m30", "1\u{2bc}000 mm"] { expect refusal(text) == 1 }
   for text in ["12O mm", "12\u{ba}30'"] { expect refusal(text) == 2 }
   for text in ["4.5w-5 m", "1.5D+03", "7.7sq ft", "7.7sq\u{a0}ft"] { expect refusal(text) == 3 }
+  expect refusal("2e5e m") == 3
   expect refusal("0.715m2") == 5
   expect refusal("inf% m") == 0
 }
@@ -102,6 +114,7 @@ test "a slip that looks like a unit is still read as one" {
 test "a label that looks like more of the number is refused" {
   expect refusal("5 /100km") == 1
   expect refusal("3 €/10 m") == 1
+  expect refusal("0.1 1/°") == 3
 }
 
 test "a unit with a control character is refused" {
