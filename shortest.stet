@@ -4,22 +4,21 @@
 pub module
 
 import ./src/binary { infinity_bits, sign_bit }
-import ./src/digits
-import ./src/everyday { Binade }
 import ./src/fixed
 import ./src/glance
 import ./src/grammar
-import ./src/layout { TextSize }
+import ./src/layout
 import ./src/measure { is_rounded_text_of }
 import ./src/nearest
+import ./src/printer
 import ./src/quantity
 import ./src/rounding
 import ./src/spelling { is_text_of }
 import ./src/syntax
 import ./src/units
 
-// The size of the longest text, such as -2.2250738585072014e-308.
-pub const max_size = 24
+// A buffer of this many bytes is always enough for `write`.
+pub const max_size = layout.max_size
 
 // The size of the longest rounded text: a sign, 339 digits, a point and 400 places.
 pub const max_rounded_size = 741
@@ -39,11 +38,7 @@ pub type Direction = fixed.Direction
 pub type Format = fixed.Format
 
 // The text takes `needed` bytes, and the buffer has fewer.
-pub data BufferTooSmall { needed: Size }
-
-BufferTooSmall is Shown {
-  fn text(self) -> Text { "the number needs a buffer of {@needed} bytes" }
-}
+pub type BufferTooSmall = printer.BufferTooSmall
 
 // The text stops being a decimal at `offset`, which is its size if it ends too soon. So a wrong
 // word, such as "infinit" or "nan1", is refused at its first letter.
@@ -66,14 +61,14 @@ pub fn write(value: F64, edit buffer: [u8]) -> Size fails BufferTooSmall {
   // It only fails if that text doesn't fit, and then says how long it is.
   claim if buffer.size >= max_size { succeeds }
   claim if fails problem {
-    problem.needed > buffer.size and is_size_of(problem.needed, value)
+    problem.needed > buffer.size and printer.is_size_of(problem.needed, value)
   }
 
   // This also tries the processor's division, which the proof of the round trip takes as given.
   tested claim if succeeds and not value.is_nan() { reads_as(buffer[..result], value) }
 
-  if buffer.size >= max_size { return write_with_room(value, edit buffer) }
-  write_if_fits(value, edit buffer)
+  if buffer.size >= max_size { return printer.write_with_room(value, edit buffer) }
+  printer.write_if_fits(value, edit buffer)
 }
 
 // Returns what `write` would write, as a new Text.
@@ -317,14 +312,7 @@ pub spec fn holds_all_digits(value: F64, format: Format) -> Bool {
 // So a claim of yours about the value that `parse` returns needs this as a condition too.
 pub spec fn division_is_correct() -> Bool { rounding.division_is_correct() }
 
-// A value has only one text, and it has this size.
-spec fn is_size_of(size: Int, value: F64) -> Bool {
-  every text: List<u8> {
-    if is_text_of(text, value.bits()) { text.size == size }
-  }
-}
-
-// The same for its rounded text.
+// A value has only one rounded text in a format, and it has this size.
 spec fn is_rounded_size_of(size: Int, value: F64, format: Format) -> Bool {
   every text: List<u8> {
     if is_rounded_text_of(text, value.bits(), format) { text.size == size }
@@ -405,72 +393,4 @@ fn parse_word(word: [u8]) -> u64? {
   }
 
   if word.equals_no_case_ascii("nan") { binary.nan_bits } else { none }
-}
-
-fn write_if_fits(value: F64, edit buffer: [u8]) -> Size fails BufferTooSmall {
-  claim if succeeds { is_text_of(buffer[..result], value.bits()) }
-  claim if succeeds { buffer[result..] == (old buffer)[result..] } else { buffer == old buffer }
-  claim if fails problem {
-    problem.needed > buffer.size and is_size_of(problem.needed, value)
-  }
-
-  var scratch = [u8(0); max_size]
-  size = write_with_room(value, edit scratch)
-  prove every text: List<u8> {
-    if is_text_of(text, value.bits()) { text == scratch[..size] }
-  } by {
-    spelling.is_unique(text, scratch[..size], value.bits())
-  }
-
-  if size > buffer.size { fail BufferTooSmall { needed: size } }
-  buffer[..size].copy_from(scratch[..size])
-  size
-}
-
-inline fn write_with_room(value: F64, edit out: [u8]) -> Size {
-  require out.size >= layout.room
-  claim result <= max_size,
-    is_text_of(out[..result], value.bits()),
-    out[result..] == (old out)[result..]
-
-  bits = value.bits()
-  binade = everyday.find_binade(bits) else return write_any(bits, edit out)
-  write_everyday(bits, binade, edit out)
-}
-
-// These two are `simd` so that each is compiled by itself for the newest instructions. That keeps
-// the first free of the registers and stack that the second needs.
-simd fn write_everyday(bits: u64, binade: Binade, edit out: [u8]) -> TextSize {
-  require out.size >= layout.room
-  proved require everyday.find_binade(bits) == binade
-  claim is_text_of(out[..result], bits), out[result..] == (old out)[result..]
-
-  number = everyday.shortest(bits, binade)
-  proof layout.spells(number, bits)
-  layout.write_plain(number, Int(bits >> 63), edit out)
-}
-
-simd fn write_any(bits: u64, edit out: [u8]) -> TextSize {
-  require out.size >= layout.room
-  claim is_text_of(out[..result], bits), out[result..] == (old out)[result..]
-
-  magnitude = bits & ~sign_bit
-  is_negative = bits >= sign_bit
-  if magnitude > infinity_bits { return write_word("nan", edit out) }
-  if magnitude == infinity_bits {
-    return write_word(if is_negative { "-inf" } else { "inf" }, edit out)
-  }
-
-  if magnitude == 0 {
-    return write_word(if is_negative { "-0" } else { "0" }, edit out)
-  }
-
-  number = digits.shortest(binary.unpack(magnitude))
-  proof layout.spells(number, bits)
-  layout.write(number, Int(is_negative), edit out)
-}
-
-inline fn write_word(word: Str, edit out: [u8]) -> Size {
-  out[..word.size].copy_from(word)
-  word.size
 }

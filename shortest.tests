@@ -1,4 +1,5 @@
 import random
+import ./src/digits
 import ./tests/model
 
 test to_text {

@@ -13,9 +13,9 @@ import ./rounding
 import ./spelling
 
 // The size of the longest text, such as -2.2250738585072014e-308.
-pub const room = 24
+pub const max_size = 24
 
-pub type TextSize = Int where 1 <= it <= room
+pub type TextSize = Int where 1 <= it <= max_size
 
 // A number is written with no exponent if its first digit is in one of these places.
 const min_plain_place = -4
@@ -29,12 +29,12 @@ const min_plain_exponent = min_plain_place - 15
 const max_plain_exponent = max_plain_place - 14
 
 type PlainExponent = Int where min_plain_exponent <= it <= max_plain_exponent
-type SmallSize = u8 where 1 <= it <= room
+type SmallSize = u8 where 1 <= it <= max_size
 
 // Each byte of `text` is either a character, or `digit_mark` plus a lane. `sizes` has the text's
 // size for each number of zeros that the 17 digits may end in. It's longer than that takes, which
 // saves a guard and makes a template 64 bytes.
-data Template { text: [u8; room], sizes: [SmallSize; 40] }
+data Template { text: [u8; max_size], sizes: [SmallSize; 40] }
 
 // A mark is above every digit, and no other character of a template is.
 const digit_mark: u8 = 0x40
@@ -70,7 +70,7 @@ fn template(place: Int, sign: Sign, is_short: Bool) -> Template {
   point = sign + max(place, 0) + 1
   text.insert(point, '.')
 
-  var made = Template { text: [u8('0'); room], sizes: [SmallSize(1); 40] }
+  var made = Template { text: [u8('0'); max_size], sizes: [SmallSize(1); 40] }
   made.text[..text.size].copy_from(text)
   for zeros in 0..=16 {
     end = text.size - zeros
@@ -80,12 +80,12 @@ fn template(place: Int, sign: Sign, is_short: Bool) -> Template {
   made
 }
 
-// Read from `room - size` on, this has all bits set for `size` bytes, and then none.
-const cover: [u8; 2 * room] = make_cover()
+// Read from `max_size - size` on, this has all bits set for `size` bytes, and then none.
+const cover: [u8; 2 * max_size] = make_cover()
 
-fn make_cover() -> [u8; 2 * room] {
-  var made = [u8(0); 2 * room]
-  made[..room].fill(0xff)
+fn make_cover() -> [u8; 2 * max_size] {
+  var made = [u8(0); 2 * max_size]
+  made[..max_size].fill(0xff)
   made
 }
 
@@ -114,7 +114,7 @@ fn suffix(place: Int) -> Suffix {
 // Writes a number that isn't zero, and returns the size of its text. The bytes after it keep their
 // values.
 pub inline fn write(number: Digits, sign: Sign, edit out: [u8]) -> TextSize {
-  require out.size >= room
+  require out.size >= max_size
   proved require number.is_valid(), min_place <= number.place() <= max_place
   claim never panics
   claim out[..result] == spelling.text(number.value(), number.exponent - 1, sign)
@@ -132,7 +132,7 @@ pub inline fn write(number: Digits, sign: Sign, edit out: [u8]) -> TextSize {
 
 // Does the same for a number that takes no exponent, as in 1.3, 1200 or 0.0025.
 pub inline fn write_plain(number: Digits, sign: Sign, edit out: [u8]) -> TextSize {
-  require out.size >= room, min_plain_exponent <= number.exponent <= max_plain_exponent
+  require out.size >= max_size, min_plain_exponent <= number.exponent <= max_plain_exponent
   proved require number.is_valid(), min_plain_place <= number.place() <= max_plain_place
   claim never panics
   claim out[..result] == spelling.plain(number.value(), number.exponent - 1, sign)
@@ -169,7 +169,7 @@ pub inline fn write_plain(number: Digits, sign: Sign, edit out: [u8]) -> TextSiz
 
 // All 24 bytes are stored, but those after the text get the values that they had.
 inline fn store(front: [u8; 16], back: [u8; 16], size: TextSize, edit out: [u8]) {
-  require out.size >= room
+  require out.size >= max_size
   claim every at in 0..size {
     out[at] == if at < 8 { front[at] } else { back[at - 8] }
   }
@@ -177,9 +177,9 @@ inline fn store(front: [u8; 16], back: [u8; 16], size: TextSize, edit out: [u8])
   claim out[size..] == (old out)[size..]
 
   var low = [u8(0); 16], high = [u8(0); 16]
-  for k in 0..16 { low[k] = blend(front[k], out[k], cover[room - size + k]) }
+  for k in 0..16 { low[k] = blend(front[k], out[k], cover[max_size - size + k]) }
   for k in 0..16 {
-    high[k] = blend(back[k], out[k + 8], cover[room - size + k + 8])
+    high[k] = blend(back[k], out[k + 8], cover[max_size - size + k + 8])
   }
 
   prove every k in 0..16 {

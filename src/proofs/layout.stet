@@ -140,7 +140,7 @@ spec fn is_template_right(place: Int, sign: Sign, is_short: Bool) -> Bool {
 
   top = 16 - Int(is_short)
   form = templates[template_index(place - top + 1, sign, is_short)]
-  (every at in 0..room { is_marked(form.text[at], at, place, sign, is_short) })
+  (every at in 0..max_size { is_marked(form.text[at], at, place, sign, is_short) })
     and every count in 0..top + 1 {
       form.sizes[count] == spelling.plain_size(spelling.point(place, sign), place - top + count)
     }
