@@ -3,15 +3,14 @@
 
 pub module
 
-import ./src/binary { infinity_bits, sign_bit }
+import ./src/binary { sign_bit }
 import ./src/fixed
-import ./src/glance
 import ./src/grammar
 import ./src/layout
 import ./src/measure { is_rounded_text_of }
-import ./src/nearest
 import ./src/printer
 import ./src/quantity
+import ./src/reader
 import ./src/rounding
 import ./src/spelling { is_text_of }
 import ./src/syntax
@@ -65,7 +64,9 @@ pub fn write(value: F64, edit buffer: [u8]) -> Size fails BufferTooSmall {
   }
 
   // This also tries the processor's division, which the proof of the round trip takes as given.
-  tested claim if succeeds and not value.is_nan() { reads_as(buffer[..result], value) }
+  tested claim if succeeds and not value.is_nan() {
+    parse(buffer[..result]) returns read and read.bits() == value.bits()
+  }
 
   if buffer.size >= max_size { return printer.write_with_room(value, edit buffer) }
   printer.write_if_fits(value, edit buffer)
@@ -155,11 +156,11 @@ pub fn parse(text: [u8]) -> F64 fails NotANumber {
   // A decimal reads as the nearest double, and a tie goes to the even one.
   claim if succeeds and division_is_correct() { grammar.reads_as(text, result, 0) }
 
-  // `parse_hard`, which allocates, only gets a decimal that's very near a tie, or at either end of
-  // a double's range.
-  claim before parse_hard(_, _) { grammar.is_hard(text, 0) }
+  // The one step that allocates only gets a decimal that's very near a tie, or at either end of a
+  // double's range.
+  claim before reader.finish_with_big_numbers(_, _) { grammar.is_hard(text, 0) }
 
-  try_parse(text) else parse_hard(text, 0)
+  reader.try_vectors_then_loops(text) else reader.finish_with_big_numbers(text, 0)
 }
 
 // Like `parse`, but divides the decimal exactly by 10^shift before it's rounded. So with a shift of
@@ -170,9 +171,9 @@ pub fn parse_shifted(text: [u8], shift: Shift) -> F64 fails NotANumber {
   claim succeeds == grammar.is_number(text)
   claim if fails problem { grammar.fault(text) == problem.offset }
   claim if succeeds and division_is_correct() { grammar.reads_as(text, result, shift) }
-  claim before parse_hard(_, _) { grammar.is_hard(text, shift) }
+  claim before reader.finish_with_big_numbers(_, _) { grammar.is_hard(text, shift) }
 
-  parse_plainly(text, shift) else parse_hard(text, shift)
+  reader.try_loops(text, shift) else reader.finish_with_big_numbers(text, shift)
 }
 
 // Reads a number as `parse` does, and then any unit, as in "1.3 m" or "-1.5°". The unit is the rest
@@ -317,80 +318,4 @@ spec fn is_rounded_size_of(size: Int, value: F64, format: Format) -> Bool {
   every text: List<u8> {
     if is_rounded_text_of(text, value.bits(), format) { text.size == size }
   }
-}
-
-// Returns none for a hard decimal.
-inline fn try_parse(text: [u8]) -> F64? fails NotANumber {
-  claim never allocates
-
-  if glance.read_plain(text) is some(value) { value } else { parse_any(text) }
-}
-
-// This is `simd` so that it isn't inlined into the caller's loop.
-simd fn parse_any(text: [u8]) -> F64? fails NotANumber {
-  if glance.read_scientific(text) is some(value) { value } else { parse_plainly(text, 0) }
-}
-
-inline fn parse_plainly(text: [u8], shift: Shift) -> F64? fails NotANumber {
-  claim never allocates
-  claim never panics
-  claim succeeds == grammar.is_number(text)
-  claim if fails problem { grammar.fault(text) == problem.offset }
-  claim if succeeds and result is none { grammar.is_hard(text, shift) }
-  claim if succeeds and result is some(value) and division_is_correct() {
-    grammar.reads_as(text, value, shift)
-  }
-
-  (is_negative, start) = syntax.scan_sign(text, 0)
-  sign = u64(is_negative) << 63
-  scanned = syntax.scan_numeral(text, start) catch problem {
-    return F64.from_bits(sign | (parse_word(text[start..]) else fail problem))
-  }
-
-  numeral = scanned.shifted(shift)
-  proof nearest.limit_keeps_it_hard(text, shift)
-  magnitude = try nearest.try_round(numeral)
-  proof nearest.completes(
-    text,
-    shift,
-    numeral.value(),
-    numeral.exponent,
-    magnitude,
-    sign | magnitude,
-  )
-  F64.from_bits(sign | magnitude)
-}
-
-// This scans the text again, so that all the rest of the reader can claim never to allocate.
-fn parse_hard(text: [u8], shift: Shift) -> F64 {
-  proved require grammar.is_decimal(text)
-  claim never panics except ["deep recursion"]
-  claim grammar.rounds_to(text, result.bits(), shift)
-
-  (is_negative, start) = syntax.scan_sign(text, 0)
-  sign = u64(is_negative) << 63
-  scanned = syntax.scan_numeral(text, start) catch _ { never }
-  numeral = scanned.shifted(shift)
-  magnitude = nearest.round_exactly(numeral)
-  proof nearest.completes(
-    text,
-    shift,
-    numeral.value(),
-    numeral.exponent,
-    magnitude,
-    sign | magnitude,
-  )
-  F64.from_bits(sign | magnitude)
-}
-
-fn reads_as(text: [u8], value: F64) -> Bool {
-  (parse(text) catch _ { return false }).bits() == value.bits()
-}
-
-fn parse_word(word: [u8]) -> u64? {
-  if word.equals_no_case_ascii("inf") or word.equals_no_case_ascii("infinity") {
-    return infinity_bits
-  }
-
-  if word.equals_no_case_ascii("nan") { binary.nan_bits } else { none }
 }

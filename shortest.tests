@@ -24,7 +24,7 @@ test to_text {
 }
 
 test "every kind of NaN prints the same" {
-  for bits in [infinity_bits + 1, sign_bit + infinity_bits + 1, u64.max_value()] {
+  for bits in [binary.infinity_bits + 1, sign_bit + binary.infinity_bits + 1, u64.max_value()] {
     expect to_text(F64.from_bits(bits)) == "nan"
   }
 }

@@ -5,7 +5,7 @@ import ./syntax
 
 // This is the long way, which has a loop for each part of the text. It returns none if that isn't a
 // number.
-fn plain_bits(text: [u8]) -> u64? {
+fn bits_the_long_way(text: [u8]) -> u64? {
   (is_negative, start) = syntax.scan_sign(text, 0)
   numeral = syntax.scan_numeral(text, start) catch _ { return none }
   (u64(is_negative) << 63) | (nearest.try_round(numeral) else nearest.round_exactly(numeral))
@@ -14,7 +14,7 @@ fn plain_bits(text: [u8]) -> u64? {
 // Returns whether there was an answer to check.
 fn check(text: [u8]) -> Bool {
   value = read_plain(text) else read_scientific(text) else return false
-  expect (text, some(value.bits())) == (text, plain_bits(text))
+  expect (text, some(value.bits())) == (text, bits_the_long_way(text))
   true
 }
 

@@ -1,5 +1,5 @@
-// Tests run vector code a lane at a time, so this compares the real instructions with plain code.
-// It writes two million values into a dirty buffer, and reads five million made-up texts.
+// Tests run vector code a lane at a time, so this compares the real instructions with the standard
+// library. It writes two million values into a dirty buffer, and reads five million made-up texts.
 
 import random
 import shortest
@@ -32,11 +32,11 @@ fn is_written_right(value: F64, edit rng: random.Rng) -> Bool {
   before = List.filled_by(shortest.max_size + 2, _ => u8.wrap(rng.next()))
   var buffer = copy before
   size = shortest.write(value, edit buffer) catch _ { return false }
-  buffer == concat([plain_text(value), before[size..]])
+  buffer == concat([std_text(value), before[size..]])
 }
 
 // Lays out the standard library's digits as README.md says.
-fn plain_text(value: F64) -> Text {
+fn std_text(value: F64) -> Text {
   if value.bits() >= 1 << 63 { "-" + unsigned_text(-value) } else { unsigned_text(value) }
 }
 
