@@ -9,7 +9,6 @@
 //
 // The `try_` functions take the first three steps, and return none for a hard decimal.
 
-import ./binary { infinity_bits }
 import ./fixed { Shift }
 import ./glance
 import ./grammar
@@ -60,7 +59,7 @@ inline fn scan_and_round(text: [u8], shift: Shift, round: fn(Numeral) -> u64?) -
   (is_negative, start) = syntax.scan_sign(text, 0)
   sign = u64(is_negative) << 63
   scanned = syntax.scan_numeral(text, start) catch problem {
-    return F64.from_bits(sign | (parse_word(text[start..]) else fail problem))
+    return F64.from_bits(sign | (syntax.word_bits(text[start..]) else fail problem))
   }
 
   numeral = scanned.shifted(shift)
@@ -68,12 +67,4 @@ inline fn scan_and_round(text: [u8], shift: Shift, round: fn(Numeral) -> u64?) -
   bits = sign | magnitude
   proof nearest.completes(text, shift, numeral.value(), numeral.exponent, magnitude, bits)
   F64.from_bits(bits)
-}
-
-fn parse_word(word: [u8]) -> u64? {
-  if word.equals_no_case_ascii("inf") or word.equals_no_case_ascii("infinity") {
-    return infinity_bits
-  }
-
-  if word.equals_no_case_ascii("nan") { binary.nan_bits } else { none }
 }

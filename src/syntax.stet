@@ -1,5 +1,6 @@
 // Takes the text of a number apart.
 
+import ./binary { infinity_bits, nan_bits }
 import ./grammar { after_digits, are_digits, number_in }
 
 // The text stops being a decimal at this offset, which is its size if it ends too soon.
@@ -62,6 +63,18 @@ pub inline fn scan_sign(text: [u8], at: Size) -> (Bool, Size) {
   byte = text.get(at) else return (false, at)
   (byte == '-', at + Int((byte == '-') | (byte == '+')))
 }
+
+// Returns the bits that a word stands for, if it's one of the three that are numbers.
+pub fn word_bits(word: [u8]) -> u64? {
+  if word.equals_no_case_ascii("inf") or word.equals_no_case_ascii("infinity") {
+    return infinity_bits
+  }
+
+  if word.equals_no_case_ascii("nan") { nan_bits } else { none }
+}
+
+// The sizes of those words, with the longest first.
+pub const word_sizes = [8, 3]
 
 // Reads from `start` to the end of the text.
 pub inline fn scan_numeral(text: [u8], start: Size) -> Numeral fails NotANumber {

@@ -1,4 +1,5 @@
-// Finds where a number ends and its unit starts.
+// Finds where a number ends and its unit starts. `longest_number` only finds the end, and
+// `breaks_a_rule` has every reason to refuse what follows it.
 
 import unicode
 import ./grammar
@@ -17,70 +18,45 @@ pub fn number_size(text: [u8]) -> Size? {
   }
 
   proof quantity.has_one_longest_number(text)
+  number = try longest_number(text)
+  if breaks_a_rule(text, number) { none } else { number.size }
+}
+
+data Number { size: Size, ending: Ending }
+
+// A number's last part, as in "1.3", "2.", "4.5e-5" and "inf".
+type Ending = digits | point | exponent | word
+
+inline fn longest_number(text: [u8]) -> Number? {
   (_, start) = syntax.scan_sign(text, 0)
-  size = try (decimal_end(text, start) else word_end(text, start))
-  unit = trim(text[size..])
-  if space_size(text, size) is none and not may_touch(unit) { return none }
-  if has_stray_digit(unit) or has_control(unit) { none } else { size }
+  longest_decimal(text, start) else longest_word(text, start)
 }
 
-// Like std's `trim`, but also drops no-break, thin and other spaces that aren't ASCII.
-pub fn trim(text: [u8]) -> [u8] {
-  claim result == quantity.trim(text)
-
-  rest = trim_start(text)
-  var end = 0
-  loop {
-    // The last spaces don't start before `end`.
-    invariant 0 <= end <= rest.size
-      and quantity.last_spaces(rest, 0) == quantity.last_spaces(rest, end)
-    decreases rest.size - end
-
-    after = trim_start(rest[end..])
-    if after.is_empty() { return rest[..end] }
-    proof quantity.passes_inner_spaces(rest, end)
-    end = rest.size - after.size + 1
-  }
-}
-
-fn trim_start(text: [u8]) -> [u8] {
-  claim result == quantity.trim_start(text)
-
-  var rest = text
-  while space_size(rest, 0) is some(size) {
-    decreases rest.size
-
-    rest = rest[size..]
-  }
-
-  rest
-}
-
-// An `e` starts the unit in "2em", but in "2e" or "2e-m" it's an exponent that has lost its digits.
-fn decimal_end(text: [u8], start: Size) -> Size? {
+// `syntax.scan_numeral` can't do this, since it needs the decimal to fill the text. It takes any
+// `e` for an exponent, even in "2em", and adds up the digits as it goes. This only skips them, and
+// leaves the value to `parse`.
+fn longest_decimal(text: [u8], start: Size) -> Number? {
   proved require start == grammar.after_sign(text, 0)
-  spec size = quantity.decimal_size(text)
-  claim if result is some(found) { found == size }
-  claim (result is not none)
-    == (grammar.has_digits(text)
-      and not quantity.has_hash_at_point(text)
-      and not (size == grammar.digits_end(text) and quantity.is_broken_exponent(text, size)))
+  claim (result is not none) == grammar.has_digits(text)
+  claim if result is some(found) {
+    found.size == quantity.decimal_size(text)
+      and found.ending is not :word
+      and (found.ending is :point) == (found.size == grammar.point(text) + 1)
+      and (found.ending is :exponent) == (found.size > grammar.digits_end(text))
+  }
 
   point = skip_digits(text, start)
   has_point = text.get(point) == '.'
   digits_end = if has_point { skip_digits(text, point + 1) } else { point }
   if digits_end - start == Int(has_point) { return none }
 
-  // Older Windows programs write infinities and NaNs as "1.#INF", "-1.#IND" and the like.
-  if has_point and text.get(point + 1) == '#' { return none }
-  if text.get(digits_end) is not some('e' | 'E') { return digits_end }
+  if text.get(digits_end) is some('e' | 'E') {
+    (_, first) = syntax.scan_sign(text, digits_end + 1)
+    end = skip_digits(text, first)
+    if end > first { return Number { size: end, ending: :exponent } }
+  }
 
-  (_, first) = syntax.scan_sign(text, digits_end + 1)
-  end = skip_digits(text, first)
-  if end > first { return end }
-  has_sign = first > digits_end + 1
-  is_broken = has_sign or first == text.size or space_size(text, first) is not none
-  if is_broken { none } else { digits_end }
+  Number { size: digits_end, ending: if digits_end == point + 1 { :point } else { :digits } }
 }
 
 fn skip_digits(text: [u8], start: Size) -> Size {
@@ -92,21 +68,46 @@ fn skip_digits(text: [u8], start: Size) -> Size {
   at
 }
 
-// No letter may touch the word, or "nanometers" would be a NaN.
-fn word_end(text: [u8], start: Size) -> Size? {
+fn longest_word(text: [u8], start: Size) -> Number? {
   proved require start == grammar.after_sign(text, 0)
-  claim if result is some(found) { found == quantity.word_size(text) }
-  claim (result is not none)
-    == (quantity.has_word(text) and not is_letter_at(text, quantity.word_size(text)))
+  claim (result is not none) == quantity.has_word(text)
+  claim if result is some(found) {
+    found.size == quantity.word_size(text) and found.ending is :word
+  }
 
-  rest = text[start..]
-  size = if starts_with_word(rest, "infinity") { 8 } else { 3 }
-  if not (starts_with_word(rest, "inf") or starts_with_word(rest, "nan")) { return none }
-  if kind_at(text, start + size) is :letter { none } else { start + size }
+  for size in syntax.word_sizes {
+    word = text[start..].first_items(size)
+    if syntax.word_bits(word) is not none {
+      return Number { size: start + word.size, ending: :word }
+    }
+  }
+
+  none
 }
 
-fn starts_with_word(text: [u8], word: [u8]) -> Bool {
-  text.first_items(word.size).equals_no_case_ascii(word)
+// Whether the rest of the text can't be this number's unit.
+inline fn breaks_a_rule(text: [u8], number: Number) -> Bool {
+  end = number.size
+
+  // Older Windows programs write infinities and NaNs as "1.#INF", "-1.#IND" and the like.
+  if number.ending is :point and text.get(end) == '#' { return true }
+  if number.ending is :digits | :point and is_broken_exponent(text, end) { return true }
+
+  // No letter may touch a word, or "nanometers" would be a NaN.
+  if number.ending is :word and kind_at(text, end) is :letter { return true }
+
+  unit = trim(text[end..])
+  if space_size(text, end) is none and not may_touch(unit) { return true }
+  has_stray_digit(unit) or has_control(unit)
+}
+
+// An `e` starts the unit in "2em", but in "2e" or "2e-m" it's an exponent that has lost its digits.
+inline fn is_broken_exponent(text: [u8], at: Size) -> Bool {
+  claim result == quantity.is_broken_exponent(text, at)
+
+  if text.get(at) is not some('e' | 'E') { return false }
+  next = text.get(at + 1) else return true
+  next is '+' | '-' or space_size(text, at + 1) is not none
 }
 
 // Whether the unit is one word with none of 0 to 9. Any other that touches its number may be a
@@ -167,6 +168,38 @@ fn kind_at(text: [u8], at: Int) -> Kind {
     :control => :control
     else => :other
   }
+}
+
+// Like std's `trim`, but also drops no-break, thin and other spaces that aren't ASCII.
+pub fn trim(text: [u8]) -> [u8] {
+  claim result == quantity.trim(text)
+
+  rest = trim_start(text)
+  var end = 0
+  loop {
+    // The last spaces don't start before `end`.
+    invariant 0 <= end <= rest.size
+      and quantity.last_spaces(rest, 0) == quantity.last_spaces(rest, end)
+    decreases rest.size - end
+
+    after = trim_start(rest[end..])
+    if after.is_empty() { return rest[..end] }
+    proof quantity.passes_inner_spaces(rest, end)
+    end = rest.size - after.size + 1
+  }
+}
+
+fn trim_start(text: [u8]) -> [u8] {
+  claim result == quantity.trim_start(text)
+
+  var rest = text
+  while space_size(rest, 0) is some(size) {
+    decreases rest.size
+
+    rest = rest[size..]
+  }
+
+  rest
 }
 
 // Returns the size of the space that starts at an offset, if one does.
