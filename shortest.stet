@@ -301,7 +301,9 @@ pub proof fn reads_back_with_unit(value: F64, number: [u8], unit: [u8], text: [u
 // Whether these bytes have no spaces around them and no control character, and don't look like more
 // of a number.
 pub spec fn is_unit(unit: [u8]) -> Bool {
-  unit == quantity.trim(unit) and quantity.is_label(unit) and not quantity.has_control(unit)
+  unit == quantity.trim(unit)
+    and quantity.has_no_stray_digit(unit)
+    and not quantity.has_control(unit)
 }
 
 // Whether the format's places hold all of the digits of a finite value's measure.

@@ -1,7 +1,7 @@
 // Where a text divides into a number and a unit. This module is only for claims, and it uses none
 // of the package's code.
 
-part proofs/quantity
+part proofs/longest_number, proofs/quantity
 
 import unicode
 import ./grammar { after_digits, after_sign, byte_at, digits_end, is_decimal, is_number }
@@ -10,7 +10,7 @@ import ./grammar { after_digits, after_sign, byte_at, digits_end, is_decimal, is
 pub spec fn splits_at(text: [u8], size: Int) -> Bool {
   is_longest_number(text, size)
     and ends_cleanly(text, size)
-    and is_label(trim(text[size..]))
+    and has_no_stray_digit(trim(text[size..]))
     and not has_control(trim(text[size..]))
     and (is_space_at(text, size) or may_touch(trim(text[size..])))
 }
@@ -61,7 +61,7 @@ pub spec fn last_spaces(text: [u8], at: Int) -> Int {
 }
 
 // Each digit comes after a letter other than e or x, apart from the 1 in the likes of "1/min".
-pub spec fn is_label(unit: [u8]) -> Bool {
+pub spec fn has_no_stray_digit(unit: [u8]) -> Bool {
   every at in 0..unit.size {
     if is_digit_at(unit, at) and not (at == 0 and is_reciprocal(unit)) {
       any before in 0..at {
@@ -120,7 +120,9 @@ pub spec fn is_space(bytes: [u8]) -> Bool {
 
 // A check of these definitions on known texts.
 claim splits_at("1.3 m", 3), splits_at("2em", 1), not splits_at("2e3m", 1), not splits_at("2e-m", 1)
-claim is_label("m2"), is_label("1/s"), not is_label("1/2"), not is_label("x10"), not is_label("½")
+
+claim has_no_stray_digit("m2"), has_no_stray_digit("1/s")
+claim not has_no_stray_digit("1/2"), not has_no_stray_digit("x10"), not has_no_stray_digit("½")
 claim trim("\u{a0}\tsq ft \u{3000}") == "sq ft".bytes, trim("\u{202f}").is_empty()
 claim may_touch("g/m²"), may_touch(""), not may_touch("m2"), not may_touch("sq ft")
 claim has_control("sq\tft"), has_control("m\u{85}"), not has_control("м…")

@@ -126,7 +126,7 @@ fn may_touch(unit: [u8]) -> Bool {
 // since it can join two parts of a number, as in "1 e5" or "2x10^3". Nor does the 1 of "1/min" as a
 // digit.
 fn has_stray_digit(unit: [u8]) -> Bool {
-  claim result == not quantity.is_label(unit)
+  claim result == not quantity.has_no_stray_digit(unit)
 
   start = if unit.starts_with("1/") and kind_at(unit, 2) is :letter { 2 } else { 0 }
   for at in start..unit.size {
