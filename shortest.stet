@@ -182,6 +182,8 @@ pub fn parse_shifted(text: [u8], shift: Shift) -> F64 fails NotANumber {
 // If there's no number, or the rest looks like more of it, as in "1,3 m" or "1½ in", the text is
 // refused just as `parse` refuses it. So is a unit that holds a control character, or that
 // touches its number and isn't one word with none of the digits 0 to 9.
+//
+// The claims here are its contract. The consequences that check it are in proved.stet.
 pub fn parse_with_unit(text: [u8]) -> Quantity fails NotANumber {
   claim terminates
   claim never panics except ["deep recursion"]
@@ -191,16 +193,6 @@ pub fn parse_with_unit(text: [u8]) -> Quantity fails NotANumber {
   claim if succeeds {
     result.number == text[..result.number.size]
       and result.unit == quantity.trim(text[result.number.size..])
-  }
-
-  // No space of any kind is left at either end of the unit, where it would hide a unit that's
-  // known.
-  claim if succeeds {
-    every size in 0..=result.unit.size {
-      not quantity.is_space(result.unit[..size]) and not quantity.is_space(result.unit[size..])
-    }
-  } by {
-    quantity.leaves_no_space(text[result.number.size..])
   }
 
   // The value is what `parse` gives for that number.
@@ -216,35 +208,6 @@ pub fn parse_with_unit(text: [u8]) -> Quantity fails NotANumber {
   }
 
   claim if fails problem { grammar.fault(text) == problem.offset }
-
-  // A text that `parse` takes is still read whole.
-  claim if grammar.is_number(text) {
-    succeeds and result.number == text and result.unit.is_empty()
-  }
-
-  // No digits are lost behind a decimal comma, a second point or a fraction's bar.
-  claim if succeeds and result.unit.size >= 2 and result.unit[0] is ',' | '.' | '/' {
-    not result.unit[1].is_digit()
-  } by {
-    quantity.has_no_digit_behind_a_separator(result.unit)
-  }
-
-  // Nor behind anything else that's typed into the number. Only a space can end it before a digit.
-  claim if succeeds and not quantity.is_space_at(text, result.number.size) {
-    every at in result.number.size..text.size { not text[at].is_digit() }
-  } by {
-    quantity.has_no_digit_if_it_touches(text, result.number.size)
-  }
-
-  // An older Windows program's infinity or NaN, of any kind, is never read as a number.
-  claim if text.starts_with("1.#") or text.starts_with("-1.#") or text.starts_with("+1.#") { fails }
-
-  // Zero bytes from a damaged file never pass for a unit, and nor does a terminal's escape code.
-  claim if succeeds {
-    every byte in result.unit { byte >= ' ' and byte != 127 }
-  } by {
-    quantity.has_no_control_byte(result.unit)
-  }
 
   // A text that can't be split is all left to `parse`, which says where it goes wrong.
   size = units.number_size(text) else text.size
