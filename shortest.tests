@@ -1,5 +1,6 @@
 import random
 import ./src/digits
+import ./tests/helpers { check_round_trip }
 import ./tests/model
 
 test to_text {
@@ -92,16 +93,10 @@ test "each failure's message has its number" {
 // Values that are drawn from all the doubles are seldom powers of two or ties, so the next two
 // tests draw just those. Each run makes few calls, so that `write`'s tested claim is checked on
 // them all.
-fn check_reads_back(bits: u64) {
-  for signed in [bits, bits | sign_bit] {
-    expect parse(to_text(F64.from_bits(signed))).bits() == signed
-  }
-}
-
 type NormalField = u64 where 1 <= it <= 2046
 
 test "drawn powers of two read back" (field: NormalField) {
-  check_reads_back(field * binary.hidden_bit)
+  check_round_trip(field * binary.hidden_bit)
 }
 
 // Only in these binades can a double be halfway between the two closest decimals.
@@ -116,6 +111,6 @@ fn tie_in(field: TieField, pick: u64) -> u64 {
 
 // The everyday method decides most ties, so each run also has one that's too small for it.
 test "drawn ties read back" (field: TieField, pick: u64) {
-  check_reads_back(tie_in(field, pick))
-  check_reads_back(tie_in(998 + field % 12, pick))
+  check_round_trip(tie_in(field, pick))
+  check_round_trip(tie_in(998 + field % 12, pick))
 }

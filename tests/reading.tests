@@ -1,7 +1,6 @@
-import big { Nat }
 import random
-import shortest { NotANumber, parse, to_text }
-import ./exact { fraction, nat }
+import shortest { NotANumber, parse }
+import ./helpers { check_round_trip, draw_decimal, parsed, short_texts, tie_and_nudges }
 import ./model
 
 const hidden_bit: u64 = 1 << 52
@@ -76,12 +75,6 @@ test "no stray byte passes for a digit, wherever it is" {
   }
 }
 
-fn check_round_trip(bits: u64) {
-  for signed in [bits, bits | (1 << 63)] {
-    expect parse(to_text(F64.from_bits(signed))).bits() == signed
-  }
-}
-
 test "zeros, the tiniest values, powers of two and their neighbors come back bit for bit" {
   for bits in u64(0)..1000 { check_round_trip(bits) }
   for width in 1..52 { check_round_trip(u64(1) << width) }
@@ -101,23 +94,17 @@ test "random values come back bit for bit" (seed: u64) {
 test "random decimals round to the nearest double" (seed: u64) {
   var rng = random.new(seed)
   for size in 1..=40 {
-    digits = Text.from_latin1(List.filled_by(size, _ => u8(48 + rng.below(10))))
-    point = rng.below(size + 1)
     exponent = rng.below(700) - 360
-    number = fraction(Nat.parse_decimal(digits) else never, 0, exponent - (size - point))
-    expect model.rounds_to(number, parse("{digits[..point]}.{digits[point..]}e{exponent}").bits())
+    (text, number) = draw_decimal(size, exponent, edit rng)
+    expect model.rounds_to(number, parse(text).bits())
   }
 }
 
-// Writes out the number that's halfway to the next double, in full. Then nudges it, at the next
-// digit and at one that's far beyond any that the reader keeps.
+// Nudges the tie just after the last digit that any tie has, and far beyond any that the reader
+// keeps.
 fn check_halfway(bits: u64) {
-  halfway = model.value_of(bits).halfway_to(model.value_of(bits + 1))
   for places in [1076, 2000] {
-    digits = halfway.times_pow10(places).floor()
-    expect parse("{digits}e-{places}").bits() == bits + bits % 2
-    expect parse("{digits.add(nat(1))}e-{places}").bits() == bits + 1
-    expect parse("{digits.checked_sub(nat(1)) else never}e-{places}").bits() == bits
+    for (text, expected) in tie_and_nudges(bits, places) { expect parse(text).bits() == expected }
   }
 }
 
@@ -140,21 +127,17 @@ test "a long run of zeros can be made up for by the exponent" {
 
 test "every short text is read or refused as by the standard library, apart from overflow" {
   set_time_limit(120s)
-  alphabet = "07.e+-x"
-  for size in 0..=6 {
-    for code in 0..alphabet.size.pow(size) {
-      text = List.filled_by(size, i => alphabet[code / alphabet.size.pow(i) % alphabet.size])
-      expect (text, bits_if_read(text)) == (text, std_reading(text).map(value => value.bits()))
+  for text in short_texts(["0", "7", ".", "e", "+", "-", "x"], 6) {
+    expected = std_reading(text).map(value => value.bits())
+    match parsed(text) {
+      :accepted(bits) => expect (text, some(bits)) == (text, expected)
+      :refused(_) => expect (text, expected) == (text, none)
     }
   }
 }
 
 test "any bytes are read, or refused at an offset inside them" (text: List<u8>) {
   _ = parse(text) catch problem { expect problem.offset <= text.size }
-}
-
-fn bits_if_read(text: [u8]) -> u64? {
-  (parse(text) catch _ { return none }).bits()
 }
 
 // The standard library refuses a number that's too large, which this package rounds to infinity.

@@ -1,8 +1,7 @@
-import big { Nat }
 import random
-import shortest { Direction, Format, NotANumber, Shift, parse, parse_shifted, to_rounded_text }
+import shortest { Direction, Format, NotANumber, Shift, parse_shifted, to_rounded_text }
 import ../bench/samples { Kind }
-import ./exact { fraction, nat }
+import ./helpers { draw_decimal, parsed, parsed_shifted, short_texts, tie_and_nudges }
 import ./model
 
 fn shown(text: Str, shift: Shift) -> Text { shortest.to_text(parse_shifted(text, shift)) }
@@ -30,57 +29,37 @@ test "the words and the refusals are the same with every shift" {
   }
 }
 
-type Reading = accepted(u64) | refused(Size)
-
-fn reading(text: [u8], shift: Shift?) -> Reading {
-  value = (if shift is some(n) { parse_shifted(text, n) } else { parse(text) }) catch problem {
-    return :refused(problem.offset)
-  }
-
-  :accepted(value.bits())
-}
-
 test "every short text is read as by parse with no shift, and refused as by it with any" {
   set_time_limit(120s)
-  alphabet = "07.e+-x"
-  for size in 0..=5 {
-    for code in 0..alphabet.size.pow(size) {
-      text = List.filled_by(size, i => alphabet[code / alphabet.size.pow(i) % alphabet.size])
-      plain = reading(text, none)
-      shifted = reading(text, code % 61 - 30)
-      expect (text, reading(text, 0)) == (text, plain)
-      expect if plain is :refused(_) { shifted == plain } else { shifted is :accepted(_) }
-    }
+  for i, text in short_texts(["0", "7", ".", "e", "+", "-", "x"], 5) {
+    unshifted = parsed(text)
+    shifted = parsed_shifted(text, i % 61 - 30)  // This takes each shift in turn.
+    expect (text, parsed_shifted(text, 0)) == (text, unshifted)
+    expect if unshifted is :refused(_) { shifted == unshifted } else { shifted is :accepted(_) }
   }
 }
 
 test "random decimals are divided exactly, and then rounded once" (seed: u64, shift: Shift) {
   var rng = random.new(seed)
   for size in 1..=25 {
-    digits = Text.from_latin1(List.filled_by(size, _ => u8(48 + rng.below(10))))
-    point = rng.below(size + 1)
     exponent = if rng.below(2) == 0 { 0 } else { rng.below(760) - 390 }
-    number = fraction(Nat.parse_decimal(digits) else never, 0, exponent - (size - point) - shift)
-    value = parse_shifted("{digits[..point]}.{digits[point..]}e{exponent}", shift)
-    expect model.rounds_to(number, value.bits())
+    (text, number) = draw_decimal(size, exponent, edit rng)
+    expect model.rounds_to(number.times_pow10(-shift), parse_shifted(text, shift).bits())
   }
 }
 
 test "a tie after the shift goes to the even double, and the least nudge decides it" {
   for bits in [u64(0), 1, F64(0.7001).bits(), F64(1.3).bits(), F64.max_value().bits()] {
-    halfway = model.value_of(bits).halfway_to(model.value_of(bits + 1))
     for shift in [Shift(-30), -1, 3, 30] {
-      digits = halfway.times_pow10(1200 + shift).floor()
-      below = digits.checked_sub(nat(1)) else never
-      expect parse_shifted("{digits}e-1200", shift).bits() == bits + bits % 2
-      expect parse_shifted("{digits.add(nat(1))}e-1200", shift).bits() == bits + 1
-      expect parse_shifted("{below}e-1200", shift).bits() == bits
+      for (text, expected) in tie_and_nudges(bits, 1200, shift) {
+        expect parse_shifted(text, shift).bits() == expected
+      }
     }
   }
 }
 
 // Tries the fewest places that hold all of the measure's digits, and the most that are allowed.
-fn check_round_trip(value: F64, shift: Shift) {
+fn check_rounded_round_trip(value: F64, shift: Shift) {
   fewest = if value == 0.0 { 0 } else { max(-model.search(value.abs().bits()).exponent - shift, 0) }
   for places in [fewest, 400] {
     for direction in Direction.all {
@@ -93,8 +72,8 @@ fn check_round_trip(value: F64, shift: Shift) {
 test "the far ends come back bit for bit, and negative zero as zero" {
   for value in [0.0, 5e-324, 2.2250738585072014e-308, 1e23, F64.max_value()] {
     for shift in [Shift(-30), 0, 30] {
-      check_round_trip(value, shift)
-      check_round_trip(-value, shift)
+      check_rounded_round_trip(value, shift)
+      check_rounded_round_trip(-value, shift)
     }
   }
 }
@@ -104,5 +83,7 @@ test "each kind of value comes back if the places hold all of its digits" (
   shift: Shift,
 ) {
   var rng = random.new(seed)
-  for kind in Kind.all { check_round_trip(samples.draw(kind, edit rng), shift) }
+  for kind in Kind.all {
+    check_rounded_round_trip(samples.draw(kind, edit rng), shift)
+  }
 }

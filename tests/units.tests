@@ -1,4 +1,5 @@
 import shortest { NotANumber, parse, parse_shifted, parse_with_unit, to_text }
+import ./helpers { parsed, parsed_with_unit, short_texts }
 
 // Returns the value as it's printed, the number and the unit.
 fn parts(text: Str) -> (Text, Text, Text) {
@@ -76,8 +77,8 @@ test "a mistyped number isn't read as a shorter one with a unit" {
   powers = ["1e", "1E+", "1e--1", "1e1.5", "1e -5", "1 e5", "1e5e3", "10^3", "10²", "2×10^3"]
   for number in separated[..] + in_parts + powers + ["2 x 10^3", "0x10"] {
     for text in [number, "{number} m"] {
-      expect (text, refusal(text)) == (text, plain_refusal(text))
-      expect refusal(text) is not none
+      expect (text, parsed_with_unit(text)) == (text, parsed(text))
+      expect parsed_with_unit(text) is :refused(_)
     }
   }
 
@@ -91,18 +92,21 @@ test "a no-break, thin or wide space counts as an ordinary one" {
 
   expect parts("0.715\u{a0}m2") == ("0.715", "0.715", "m2")
   expect parts("120\u{3000}") == ("120", "120", "")
-  expect refusal("1\u{202f}000 mm") == 1
-  expect refusal("4.5e\u{a0}m") == 4
-  expect refusal("\u{a0}1.3 m") == 0
+  expect parsed_with_unit("1\u{202f}000 mm") == :refused(1)
+  expect parsed_with_unit("4.5e\u{a0}m") == :refused(4)
+  expect parsed_with_unit("\u{a0}1.3 m") == :refused(0)
 }
 
 test "a unit that touches its number is one word, with none of the digits 0 to 9" {
-  for text in ["1O0 mm", "1m30", "1\u{2bc}000 mm"] { expect refusal(text) == 1 }
-  for text in ["12O mm", "12\u{ba}30'"] { expect refusal(text) == 2 }
-  for text in ["4.5w-5 m", "1.5D+03", "7.7sq ft", "7.7sq\u{a0}ft"] { expect refusal(text) == 3 }
-  expect refusal("2e5e m") == 3
-  expect refusal("0.715m2") == 5
-  expect refusal("inf% m") == 0
+  for text in ["1O0 mm", "1m30", "1\u{2bc}000 mm"] { expect parsed_with_unit(text) == :refused(1) }
+  for text in ["12O mm", "12\u{ba}30'"] { expect parsed_with_unit(text) == :refused(2) }
+  for text in ["4.5w-5 m", "1.5D+03", "7.7sq ft", "7.7sq\u{a0}ft"] {
+    expect parsed_with_unit(text) == :refused(3)
+  }
+
+  expect parsed_with_unit("2e5e m") == :refused(3)
+  expect parsed_with_unit("0.715m2") == :refused(5)
+  expect parsed_with_unit("inf% m") == :refused(0)
 }
 
 test "a slip that looks like a unit is still read as one" {
@@ -112,31 +116,21 @@ test "a slip that looks like a unit is still read as one" {
 }
 
 test "a label that looks like more of the number is refused" {
-  expect refusal("5 /100km") == 1
-  expect refusal("3 €/10 m") == 1
-  expect refusal("0.1 1/°") == 3
+  expect parsed_with_unit("5 /100km") == :refused(1)
+  expect parsed_with_unit("3 €/10 m") == :refused(1)
+  expect parsed_with_unit("0.1 1/°") == :refused(3)
 }
 
 test "a unit with a control character is refused" {
-  expect refusal("0.\u{0}\u{0}") == 2
+  expect parsed_with_unit("0.\u{0}\u{0}") == :refused(2)
   for text in ["1.3 m\u{1b}[K", "1.3 m\u{7f}", "1.3 m\u{85}", "1.3\u{b}m", "7.7 sq\tft"] {
-    expect (text, refusal(text)) == (text, 3)
+    expect (text, parsed_with_unit(text)) == (text, :refused(3))
   }
 }
 
 test "an older Windows program's infinity or NaN is refused" {
-  for text in ["1.#INF", "1.#QNAN", "1.#J"] { expect refusal(text) == 2 }
-  expect refusal("-1.#IND") == 3
-}
-
-fn refusal(text: [u8]) -> Size? {
-  _ = parse_with_unit(text) catch problem { return problem.offset }
-  none
-}
-
-fn plain_refusal(text: [u8]) -> Size? {
-  _ = parse(text) catch problem { return problem.offset }
-  none
+  for text in ["1.#INF", "1.#QNAN", "1.#J"] { expect parsed_with_unit(text) == :refused(2) }
+  expect parsed_with_unit("-1.#IND") == :refused(3)
 }
 
 // These may touch their number.
@@ -150,7 +144,7 @@ const labels = words + spaced_labels
 test "any value comes back with any label, which needs no space if it's a word" (value: F64) {
   number = to_text(value)
   for label in labels { expect parts("{number} {label}") == (number, number, label) }
-  for label in spaced_labels { expect refusal("{number}{label}") is not none }
+  for label in spaced_labels { expect parsed_with_unit("{number}{label}") is :refused(_) }
   if value.is_finite() {
     for label in words { expect parts("{number}{label}") == (number, number, label) }
   }
@@ -197,8 +191,8 @@ test "each kind of space is read or refused just as an ordinary one is" {
       "1 m", "1m ", "1 ", "inf m", "60 1/s", " 1", "1 000", "1 e5", "1e m", "1e ", "- 1",
     ] {
       other = text.replace(" ", space)
-      expect (other, refusal(other)) == (other, refusal(text))
-      if refusal(text) is none { expect parts(other) == parts(text) }
+      expect (other, parsed_with_unit(other)) == (other, parsed_with_unit(text))
+      if parsed_with_unit(text) is :accepted(_) { expect parts(other) == parts(text) }
     }
   }
 }
@@ -210,10 +204,10 @@ test "no character that's typed into a number cuts it short" (value: F64, typed:
     // It's typed as well as the next character, or in its place.
     for rest in [number[at..], number[min(at + 1, number.size)..]] {
       mistyped = "{number[..at]}{typed}{rest}"
-      if plain_refusal(mistyped) is none {
+      if parsed(mistyped) is :accepted(_) {
         expect parts("{mistyped} mm").1 == mistyped
       } else {
-        expect (mistyped, refusal("{mistyped} mm")) == (mistyped, plain_refusal("{mistyped} mm"))
+        expect (mistyped, parsed_with_unit("{mistyped} mm")) == (mistyped, parsed("{mistyped} mm"))
       }
     }
   }
@@ -223,11 +217,11 @@ test "just the control characters are refused in a unit, and just the spaces are
   for code in u32(0)..0x3100 {
     char = Char.of(code) else never
     is_control = code < 0x20 or 0x7f <= code <= 0x9f
-    expect (code, refusal("1 m{char}m") is not none) == (code, is_control)
+    expect (code, parsed_with_unit("1 m{char}m") is :refused(_)) == (code, is_control)
     if spaces.has("{char}") {
       expect parts("1 m{char}").2 == "m"
     } else if is_control {
-      expect refusal("1 m{char}") == 1
+      expect parsed_with_unit("1 m{char}") == :refused(1)
     } else {
       expect parts("1 m{char}").2 == "m{char}"
     }
@@ -235,7 +229,7 @@ test "just the control characters are refused in a unit, and just the spaces are
 }
 
 test "a # is a label anywhere but straight after the point" (whole: Int, rest: Text) {
-  expect refusal("{whole}.#{rest}") == "{whole}.".size
+  expect parsed_with_unit("{whole}.#{rest}") == :refused("{whole}.".size)
   for number in ["{whole}", "{whole}.0", "{whole}.e1"] { expect parts("{number}#").2 == "#" }
   expect parts("{whole}. #").2 == "#"
 }
@@ -255,7 +249,7 @@ fn without_spaces(text: [u8]) -> [u8] {
 // Tries each start of the text with `parse`, longest first.
 fn check_against_parse(text: [u8]) {
   quantity = parse_with_unit(text) catch problem {
-    expect plain_refusal(text) == problem.offset
+    expect parsed(text) == :refused(problem.offset)
     return
   }
 
@@ -272,12 +266,7 @@ fn check_against_parse(text: [u8]) {
 test "every short text is split after its longest number, or refused as by parse" {
   set_time_limit(120s)
   pieces = ["7", ".", "e", "-", " ", "\u{a0}", "m", "inf", "inity"]
-  for size in 0..=5 {
-    for code in 0..pieces.size.pow(size) {
-      text = List.filled_by(size, i => pieces[code / pieces.size.pow(i) % pieces.size]).join("")
-      check_against_parse(text)
-    }
-  }
+  for text in short_texts(pieces, 5) { check_against_parse(text) }
 }
 
 test "so are any bytes after a number" (value: F64, rest: List<u8>) {
