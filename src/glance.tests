@@ -65,7 +65,7 @@ test "no stray byte passes, in any shape or place" {
   }
 }
 
-test "ordinary numbers are read here, and ties are left alone" {
+test "the vectors read ordinary numbers, and leave ties alone" {
   for text in [
     "0", "-0", "7", "1.3", "120", "-0.325", "12345678", "-0.0012345", "123456789.12345",
   ] {
@@ -108,7 +108,7 @@ test "every shape of text before every kind of suffix reads as it does the long 
   }
 }
 
-test "the printer's exponents are read here" {
+test "the vectors read the printer's exponents" {
   for text in ["4.5e-5", "-9e-5", "1e16", "6.123233995736766e-17", "1.2345678912e100"] {
     expect check(text)
   }

@@ -22,7 +22,7 @@ test "reading each kind of printed value allocates nothing" {
   }
 }
 
-test "nor does reading an unusual form, or refusing a text" {
+test "reading an unusual form, or refusing a text, allocates nothing" {
   for text in ["+1.3", "6.02E+23", "0e999", "1e-323", "-Infinity", "nan", "", "1.3m"] {
     expect (text, bytes_to_read(text)) == (text, 0)
   }
@@ -30,7 +30,7 @@ test "nor does reading an unusual form, or refusing a text" {
   expect bytes_to_read("0.{"3".repeat(1000)}") == 0
 }
 
-test "nor does reading an ordinary text with a shift, or refusing one" {
+test "reading or refusing an ordinary text with a shift allocates nothing" {
   for text in ["700.1", "1530.5227865013966", "1e310", "inf", "700.1 mm"] {
     bytes = sim.bytes_allocated(() => {
       _ = parse_shifted(text, 3) catch _ {}
@@ -40,7 +40,7 @@ test "nor does reading an ordinary text with a shift, or refusing one" {
   }
 }
 
-test "nor does reading an ordinary text with a unit, or refusing one" {
+test "reading or refusing an ordinary text with a unit allocates nothing" {
   for text in ["700.1 mm", "-1.5°", "42 g/m²", "120", "inf m", "1½ in", "mm"] {
     bytes = sim.bytes_allocated(() => {
       _ = parse_with_unit(text) catch _ {}
@@ -50,4 +50,4 @@ test "nor does reading an ordinary text with a unit, or refusing one" {
   }
 }
 
-test "the big numbers that a tie needs are counted" { expect bytes_to_read("9007199254740993") > 0 }
+test "a tie's big numbers count as allocated" { expect bytes_to_read("9007199254740993") > 0 }

@@ -1,10 +1,72 @@
 import shortest { NotANumber, parse, parse_shifted, parse_with_unit, to_text }
 import ./helpers { parsed, parsed_with_unit, short_texts }
 
+// These may touch their number.
+const words: List<Text> = [
+  "m", "°", "°C", "%", "\"", "'", "µm", "g/m²", "in.", "/s", "em", "eV", "x", "㎡",
+]
+
+const spaced_labels: List<Text> = ["m2", "м2", "sq ft", "s-1", "l/100 km", "lx2", "€/m2"]
+const labels = words + spaced_labels
+
+// Unicode's space separators, and then the control characters that count as spaces.
+const spaces: List<Text> = [
+  " ",
+  "\u{a0}",
+  "\u{1680}",
+  "\u{2000}",
+  "\u{2001}",
+  "\u{2002}",
+  "\u{2003}",
+  "\u{2004}",
+  "\u{2005}",
+  "\u{2006}",
+  "\u{2007}",
+  "\u{2008}",
+  "\u{2009}",
+  "\u{200a}",
+  "\u{202f}",
+  "\u{205f}",
+  "\u{3000}",
+  "\t",
+  "\n",
+  "\r",
+  "\u{c}",
+]
+
 // Returns the value as it's printed, the number and the unit.
 fn parts(text: Str) -> (Text, Text, Text) {
   quantity = parse_with_unit(text)
   (to_text(quantity.value), quantity.number.utf8_lossy(), quantity.unit.utf8_lossy())
+}
+
+fn run_of_spaces(picks: [u8]) -> Text { picks.map(pick => spaces[pick % spaces.size]).join("") }
+
+fn without_spaces(text: [u8]) -> [u8] {
+  for space in spaces {
+    if (text.strip_prefix(space) else text.strip_suffix(space)) is some(rest) {
+      return without_spaces(rest)
+    }
+  }
+
+  text
+}
+
+// Tries each start of the text with `parse`, longest first.
+fn check_against_parse(text: [u8]) {
+  quantity = parse_with_unit(text) catch problem {
+    expect parsed(text) == :refused(problem.offset)
+    return
+  }
+
+  for size in reverse 0..=text.size {
+    value = parse(text[..size]) catch _ { continue }
+    expect quantity.value.bits() == value.bits()
+    expect (quantity.number, quantity.unit) == (text[..size], without_spaces(text[size..]))
+    return
+  }
+
+  panic("the text has no number")
 }
 
 test parts {
@@ -133,14 +195,6 @@ test "an older Windows program's infinity or NaN is refused" {
   expect parsed_with_unit("-1.#IND") == :refused(3)
 }
 
-// These may touch their number.
-const words: List<Text> = [
-  "m", "°", "°C", "%", "\"", "'", "µm", "g/m²", "in.", "/s", "em", "eV", "x", "㎡",
-]
-
-const spaced_labels: List<Text> = ["m2", "м2", "sq ft", "s-1", "l/100 km", "lx2", "€/m2"]
-const labels = words + spaced_labels
-
 test "any value comes back with any label, which needs no space if it's a word" (value: F64) {
   number = to_text(value)
   for label in labels { expect parts("{number} {label}") == (number, number, label) }
@@ -150,34 +204,12 @@ test "any value comes back with any label, which needs no space if it's a word" 
   }
 }
 
-// Unicode's space separators, and then the control characters that count as spaces.
-const spaces: List<Text> = [
-  " ",
-  "\u{a0}",
-  "\u{1680}",
-  "\u{2000}",
-  "\u{2001}",
-  "\u{2002}",
-  "\u{2003}",
-  "\u{2004}",
-  "\u{2005}",
-  "\u{2006}",
-  "\u{2007}",
-  "\u{2008}",
-  "\u{2009}",
-  "\u{200a}",
-  "\u{202f}",
-  "\u{205f}",
-  "\u{3000}",
-  "\t",
-  "\n",
-  "\r",
-  "\u{c}",
-]
-
-fn run_of_spaces(picks: [u8]) -> Text { picks.map(pick => spaces[pick % spaces.size]).join("") }
-
-test "so it does with any spaces" (value: F64, first: u8, before: List<u8>, after: List<u8>) {
+test "any value comes back with any label, whatever spaces are around it" (
+  value: F64,
+  first: u8,
+  before: List<u8>,
+  after: List<u8>,
+) {
   number = to_text(value)
   for label in labels {
     text = "{number}{run_of_spaces([first])}{run_of_spaces(before)}{label}{run_of_spaces(after)}"
@@ -236,39 +268,15 @@ test "a # is a label anywhere but straight after the point" (whole: Int, rest: T
 
 test "a unit needn't be UTF-8" { expect parse_with_unit([u8('5'), 0xb0]).unit == [0xb0] }
 
-fn without_spaces(text: [u8]) -> [u8] {
-  for space in spaces {
-    if (text.strip_prefix(space) else text.strip_suffix(space)) is some(rest) {
-      return without_spaces(rest)
-    }
-  }
-
-  text
-}
-
-// Tries each start of the text with `parse`, longest first.
-fn check_against_parse(text: [u8]) {
-  quantity = parse_with_unit(text) catch problem {
-    expect parsed(text) == :refused(problem.offset)
-    return
-  }
-
-  for size in reverse 0..=text.size {
-    value = parse(text[..size]) catch _ { continue }
-    expect quantity.value.bits() == value.bits()
-    expect (quantity.number, quantity.unit) == (text[..size], without_spaces(text[size..]))
-    return
-  }
-
-  panic("the text has no number")
-}
-
 test "every short text is split after its longest number, or refused as by parse" {
   set_time_limit(120s)
   pieces = ["7", ".", "e", "-", " ", "\u{a0}", "m", "inf", "inity"]
   for text in short_texts(pieces, 5) { check_against_parse(text) }
 }
 
-test "so are any bytes after a number" (value: F64, rest: List<u8>) {
+test "a number with any bytes after it is split at its longest, or refused as by parse" (
+  value: F64,
+  rest: List<u8>,
+) {
   check_against_parse(concat([to_text(value), rest]))
 }
