@@ -4,7 +4,7 @@ import io
 import shortest { Format, Places }
 import unicode
 import ./kites
-import ./plan
+import ./plan { Measure }
 
 fn main() -> u8 {
   match Env.args() {
@@ -34,19 +34,18 @@ fn save(folder: Path) {
 }
 
 // A plan that's typed by hand often lacks its last line end, so that only gets a warning.
-fn read_plan(file: Path) -> plan.Plan {
-  text = io.read_text(file)
-  kite = plan.decode(text)
-  if plan.unended_line(text) is some(number) {
+fn read_measures(file: Path) -> List<Measure> {
+  decoded = plan.decode(io.read_text(file))
+  if decoded.unended_line is some(number) {
     Log.line("warning: line {number} may be cut short, since it has no line end")
   }
 
-  kite
+  decoded.measures
 }
 
 // Shows each measure beside the bits that it was loaded as.
 fn load(file: Path) {
-  for measure in read_plan(file).measures {
+  for measure in read_measures(file) {
     text = shortest.to_text(measure.value)
     bits = measure.value.bits().hex(16)
     Console.print("{measure.name.pad_end(17)} {text.pad_end(20)} {bits}{measure.suffix()}")
@@ -56,17 +55,20 @@ fn load(file: Path) {
 // Every number has the same places, so aligning them on the right lines up their points. The
 // units aren't a column, since they follow after just one space.
 fn list(file: Path, places: Places) {
-  measures = read_plan(file).measures
+  measures = read_measures(file)
   rows = measures.map(measure => row_for(measure, places))
   for i, line in unicode.format_table(rows, [:left, :right]).lines() {
-    unit = measures[i].unit
-    if unit.is_empty() { Console.print(line) } else { Console.print("{line} {printable(unit)}") }
+    Console.print("{line}{printable(measures[i].suffix())}")
   }
 }
 
-// Replaces the marks that change the text's direction, as the table does in a name.
-fn printable(text: Str) -> Text { unicode.format_table([[text]], []).trim_suffix("\n") }
+// Cleans a text just as the table cleans a name, by replacing some marks of direction and dropping
+// others. `unicode` only offers that as part of a table, and a copy of its rule could drift. Most
+// units are ASCII, which has no such marks, so they skip that work.
+fn printable(take text: Text) -> Text {
+  if text.is_ascii() { text } else { unicode.format_table([[text]], []).trim_suffix("\n") }
+}
 
-fn row_for(measure: plan.Measure, places: Places) -> List<Text> {
+fn row_for(measure: Measure, places: Places) -> List<Text> {
   [measure.name, shortest.to_rounded_text(measure.value, Format { places })]
 }

@@ -2,15 +2,16 @@ import system { FakeDisk }
 import server/scenarios { CommandResult, run_command, write_file }
 import ./plan { BadLine, Measure, Plan }
 
-fn bits_of(kite: Plan) -> List<(Text, u64)> {
-  kite.measures.map(measure => (measure.name, measure.value.bits()))
+fn bits_of(measures: [Measure]) -> List<(Text, u64)> {
+  measures.map(measure => (measure.name, measure.value.bits()))
 }
 
 test "each saved plan loads with every bit intact"
     with Fs, Disk, FileInfo, FileControl = FakeDisk.new() {
   save("plans")
   for (name, kite) in kites.all() {
-    expect bits_of(plan.decode(io.read_text("plans/{name}.kite"))) == bits_of(kite)
+    loaded = plan.decode(io.read_text("plans/{name}.kite"))
+    expect bits_of(loaded.measures) == bits_of(kite.measures)
   }
 }
 
@@ -60,7 +61,7 @@ test "with any stray character in it, a value is read whole, given a unit or ref
       line = "spar = {written}"
       if written.trim().to_float() is some(value) {
         expect plan.decode(line).measures == [Measure { name: "spar", value }]
-        expect bits_of(plan.decode(line)) == [("spar", value.bits())]
+        expect bits_of(plan.decode(line).measures) == [("spar", value.bits())]
       } else if at == 4 and not is_control(Char(byte)) and byte is not 'e' | 'E' | '=' {
         value = written[..at].to_float() else never
         expect plan.decode(line).measures == [Measure { name: "spar", value, unit: written[at..] }]

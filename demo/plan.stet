@@ -15,16 +15,21 @@ fn is_name(text: Str) -> Bool {
 }
 
 // A unit loads as itself after a number. It has no `=`, or it could swallow a second measure.
-pub type Unit = Text where it.is_empty() or is_unit(it)
+pub type Unit = Text where it.is_empty() or (loads_as_itself(it) and not it.has('='))
 
-fn is_unit(text: Str) -> Bool {
-  line = "0 {text}"
+fn loads_as_itself(unit: Str) -> Bool {
+  line = "0 {unit}"
   quantity = shortest.parse_with_unit(line) catch _ { return false }
-  quantity.unit == text.bytes and not text.has('=')
+  quantity.unit == unit.bytes
 }
 
 pub data Measure { name: Name, value: F64, unit: Unit = "" }
 pub data Plan { measures: List<Measure> }
+
+// What a file holds. `unended_line` is the number of its last measure's line, if no line feed
+// follows that.
+pub data Decoded { measures: List<Measure>, unended_line: Int? }
+
 pub data BadLine { number: Int, reason: Text }
 
 BadLine is Shown {
@@ -49,30 +54,29 @@ pub fn Plan.encode(self) -> List<u8> {
   file
 }
 
-pub fn decode(file: Str) -> Plan fails BadLine {
-  var measures = List<Measure>()
-  for index, line in file.lines() {
+pub fn decode(file: Str) -> Decoded fails BadLine {
+  var measures = List<Measure>(), unended_line: Int? = none
+  lines = file.lines()
+  for index, line in lines {
     if line.is_blank() { continue }
     number = index + 1
-    (label, rest) = line.cut('=')
-    written = (rest else fail BadLine { number, reason: "there's no =" }).trim()
-    quantity = shortest.parse_with_unit(written) catch _ {
-      fail BadLine { number, reason: "{written} isn't a number" }
-    }
-
-    unit = Unit.of(quantity.unit.utf8_lossy())
-      else fail BadLine { number, reason: "{written} isn't a number" }
-
-    name = Name.of(label.trim()) else fail BadLine { number, reason: "the name isn't valid" }
-    measures.push(Measure { name, value: quantity.value, unit })
+    measures.push(decode_line(line, number))
+    if number == lines.size and not file.ends_with("\n") { unended_line = number }
   }
 
-  Plan { measures }
+  Decoded { measures, unended_line }
 }
 
-// Returns the number of the last measure's line, if no line feed follows it.
-pub fn unended_line(file: Str) -> Int? {
-  if file.ends_with("\n") { return none }
-  lines = file.lines()
-  if (try lines.last()).is_blank() { none } else { lines.size }
+fn decode_line(line: Str, number: Int) -> Measure fails BadLine {
+  (label, rest) = line.cut('=')
+  written = (rest else fail BadLine { number, reason: "there's no =" }).trim()
+  (value, unit) = decode_quantity(written)
+    else fail BadLine { number, reason: "{written} isn't a number" }
+  name = Name.of(label.trim()) else fail BadLine { number, reason: "the name isn't valid" }
+  Measure { name, value, unit }
+}
+
+fn decode_quantity(text: Str) -> (F64, Unit)? {
+  quantity = shortest.parse_with_unit(text) catch _ { return none }
+  (quantity.value, try Unit.of(quantity.unit.utf8_lossy()))
 }
