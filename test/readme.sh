@@ -1,13 +1,30 @@
 #!/bin/sh
-# Tests the example under "Units" in README.md as it's written there, since callers copy it.
+# Tests README.md's examples as they're written there, since callers copy them.
 set -eu
 
+package=$(pwd)
 mkdir -p tmp
 example=tmp/readme_units.stet
-trap 'rm -f "$example"' EXIT
+program=$(mktemp -d)
+trap 'rm -rf "$example" "$program"' EXIT
+
+# Prints the block that's under the heading $1 and is marked as $2.
+block() {
+  sed -n "/^## $1\$/,/^## /p" "$package/README.md" | sed -n '/^```'"$2"'$/,/^```$/p' | sed '1d; $d'
+}
+
+# The first example runs in a new program, as a newcomer would run it.
+(
+  cd "$program"
+  stet new . tool empty >/dev/null
+  stet add "$package" kites/shortest
+  block 'Print a value and read it back' stet >src/main.stet
+  stet run src/main.stet >printed.txt
+  block 'Print a value and read it back' text | diff - printed.txt
+)
 
 echo 'import shortest' >"$example"
-sed -n '/^## Units$/,/^```$/p' README.md | sed '1,/^```stet$/d; $d' >>"$example"
+block Units stet >>"$example"
 cat >>"$example" <<'END'
 
 test "the example gives meters for m, mm or no unit" {
