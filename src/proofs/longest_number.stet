@@ -25,6 +25,8 @@ proof fn cut_decimal(text: [u8], size: Int) {
   start = after_sign(text, 0)
   point = grammar.point(text)
   if start <= size { digits_stop_at_the_cut(text, size, start) }
+
+  // The cut may also fall in the digits after the point.
   if point < size { digits_stop_at_the_cut(text, size, point + 1) }
 }
 

@@ -181,7 +181,7 @@ proof fn first_bit_is_near(digits: Int, tens: Int, top_bits: Int, bottom_bits: I
 
   same_powers(top_bits - 1)
   same_powers(bottom_bits)
-  same_powers(bottom_bits - 1)
+  same_powers(bottom_bits - 1)  // The divisor's least value gives the upper bound.
   quotient_of_powers(top_bits - 1, bottom_bits)
   high = top_bits - bottom_bits + 1
   quotient_of_powers(top_bits, bottom_bits - 1)
